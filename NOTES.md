@@ -1,0 +1,14 @@
+# Notes
+
+## Open questions
+- Is the overtaking limit for a whole visit, or for each step? It's for the whole visit, which is the safer reading for walk-ins.
+- Should the board know the times of appointments? It doesn't. The door attendant decides who has one, and their seniority starts when they get a number.
+- Does a held place last overnight? It doesn't. Each day starts empty, at number 1.
+
+## Rules that must always hold
+1. My number is never called to two counters at once.
+2. I'm never sent past a step that I haven't finished.
+3. If I step out or miss a call, I come back with the seniority that I had.
+4. As a walk-in, I'm overtaken by appointments no more than the set number of times.
+5. I'm never left waiting while an open counter for my step is free.
+6. My number is never lost, or given to another family that day.
