@@ -1,0 +1,78 @@
+// The queue and the counters. Every change goes through `Board.apply`, whose claims are the rules.
+// There are no ports here, so the caller says what time it is.
+import ./rules
+import ./ticket { CounterId, Step, Ticket, TicketId }
+
+pub data Call { ticket: TicketId, since: Moment }
+pub data Counter { step: Step, call: Call? = none }
+
+pub type Action = issue | finish(CounterId)
+
+pub table Refusal | message: Str {
+  no_such_counter | "There's no such counter."
+  nobody_there    | "Nobody is at that counter."
+}
+
+pub type Board { pub readonly counters: List<Counter>, pub readonly tickets: List<Ticket> = [] }
+  claim rules.no_number_is_at_two_counters(@counters)
+  claim rules.calls_match_tickets(@counters, @tickets)
+  claim rules.called_tickets_are_shown(@counters, @tickets)
+
+// Makes a board with a free counter for each of these steps.
+pub fn Board.new(counters: [Step]) -> Board {
+  Board { counters: counters.map(step => Counter { step }) }
+}
+
+// Does what the staff asked for, and then calls families to the counters that are free.
+pub fn Board.apply(edit self, action: Action, now: Moment) {
+  claim fails == not rules.is_allowed(old self, action)
+  claim if fails { self == old self }
+  claim if succeeds { rules.keeps_numbers(old @tickets, action, @tickets) }
+  claim if succeeds { rules.advances_only_the_finished(old self, action, @tickets) }
+  claim rules.calls_by_seniority(old @tickets, @tickets)
+  claim if succeeds {
+    every counter in @counters { rules.keeps_nobody_waiting(counter, @tickets) }
+  }
+
+  @record(action)
+  @fill_counters(now)
+}
+
+fn Board.record(edit self, action: Action) {
+  match action {
+    :issue => @tickets.push(Ticket {})
+    :finish(counter) => @finish(counter)
+  }
+}
+
+fn Board.finish(edit self, counter: CounterId) {
+  if counter >= @counters.size { fail Refusal.no_such_counter }
+  call = @counters[counter].call else fail Refusal.nobody_there
+  @tickets[call.ticket].finish_step()
+  @counters[counter].call = none
+}
+
+fn Board.fill_counters(edit self, now: Moment) {
+  claim rules.only_calls(old @tickets, @tickets)
+  claim rules.calls_by_seniority(old @tickets, @tickets)
+  claim every counter in @counters { rules.keeps_nobody_waiting(counter, @tickets) }
+
+  for counter in 0..@counters.size {
+    invariant @counters.size == old @counters.size
+    invariant rules.only_calls(old @tickets, @tickets)
+    invariant rules.calls_by_seniority(old @tickets, @tickets)
+    invariant every done in 0..counter { rules.keeps_nobody_waiting(@counters[done], @tickets) }
+
+    @fill_counter(counter, now)
+  }
+}
+
+fn Board.fill_counter(edit self, counter: CounterId, now: Moment) {
+  require counter < @counters.size
+
+  if @counters[counter].call is not none { return }
+  step = @counters[counter].step
+  next = @tickets.find_where(ticket => ticket.is_waiting_for(step)) else return
+  @tickets[next].status = :called(counter)
+  @counters[counter].call = Call { ticket: next, since: now }
+}

@@ -1,0 +1,100 @@
+// The terms of the board's claims. They call none of the code that they judge, so that one slip
+// can't change both. `was` is the state before a change, and `now` is the state after it.
+import ./board { Action, Board, Counter }
+import ./ticket { Ticket }
+
+pub spec fn no_number_is_at_two_counters(counters: [Counter]) -> Bool {
+  every i, one in counters {
+    every j, other in counters {
+      if i != j and one.call is some(a) and other.call is some(b) { a.ticket != b.ticket }
+    }
+  }
+}
+
+// A counter only shows a family that was called to it, and whose next step is the counter's own.
+pub spec fn calls_match_tickets(counters: [Counter], tickets: [Ticket]) -> Bool {
+  every id, counter in counters {
+    if counter.call is some(call) {
+      call.ticket < tickets.size
+        and tickets[call.ticket].step == counter.step
+        and tickets[call.ticket].status is :called(at)
+        and at == id
+    }
+  }
+}
+
+pub spec fn called_tickets_are_shown(counters: [Counter], tickets: [Ticket]) -> Bool {
+  every id, ticket in tickets {
+    if ticket.status is :called(at) {
+      at < counters.size and counters[at].call is some(call) and call.ticket == id
+    }
+  }
+}
+
+pub spec fn is_allowed(was: Board, action: Action) -> Bool {
+  match action {
+    :issue => true
+    :finish(counter) => counter < was.counters.size and was.counters[counter].call is not none
+  }
+}
+
+// No number disappears, and a new one is the least senior and starts at the first step.
+pub spec fn keeps_numbers(was: [Ticket], action: Action, now: [Ticket]) -> Bool {
+  if action is :issue {
+    now.size == was.size + 1 and steps_done(now[was.size]) == 0
+  } else {
+    now.size == was.size
+  }
+}
+
+spec fn steps_done(ticket: Ticket) -> Int {
+  if ticket.status is :registered { return 3 }
+  match ticket.step {
+    :documents => 0
+    :clerk => 1
+    :signing => 2
+  }
+}
+
+// A family moves on by exactly one step when its counter finishes with it, and at no other time.
+pub spec fn advances_only_the_finished(was: Board, action: Action, now: [Ticket]) -> Bool {
+  every id, ticket in was.tickets {
+    is_finished = action is :finish(counter) and ticket.status is :called(at) and at == counter
+    id < now.size and steps_done(now[id]) == steps_done(ticket) + (if is_finished { 1 } else { 0 })
+  }
+}
+
+spec fn is_newly_called(was: [Ticket], now: [Ticket], id: Int) -> Bool {
+  0 <= id < now.size
+    and now[id].status is :called(_)
+    and (id >= was.size or was[id].status != now[id].status)
+}
+
+// Nobody is called ahead of a more senior family that's waiting for the same step.
+pub spec fn calls_by_seniority(was: [Ticket], now: [Ticket]) -> Bool {
+  every junior in 0..now.size {
+    every senior in 0..junior { not is_passed(was, now, senior, junior) }
+  }
+}
+
+spec fn is_passed(was: [Ticket], now: [Ticket], senior: Int, junior: Int) -> Bool {
+  0 <= senior < junior < now.size
+    and is_newly_called(was, now, junior)
+    and now[senior].status is :waiting
+    and now[senior].step == now[junior].step
+}
+
+pub spec fn keeps_nobody_waiting(counter: Counter, tickets: [Ticket]) -> Bool {
+  counter.call is not none or every ticket in tickets {
+    not (ticket.status is :waiting and ticket.step == counter.step)
+  }
+}
+
+// Nobody has moved, except from waiting to being called.
+pub spec fn only_calls(was: [Ticket], now: [Ticket]) -> Bool {
+  now.size == was.size and every id, ticket in was {
+    now[id].step == ticket.step
+      and (now[id].status == ticket.status
+        or (ticket.status is :waiting and now[id].status is :called(_)))
+  }
+}

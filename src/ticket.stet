@@ -1,0 +1,28 @@
+// One family's visit: the steps that it takes, and where it has got to.
+
+pub table Step | title: Str {
+  documents    | "Documents"
+  clerk        | "Clerk"
+  signing      | "Signing"
+}
+
+// Positions in the board's lists, from 0. People see them counted from 1. Tickets are listed in the
+// order that they were issued, so a lower id is more senior.
+pub type TicketId = Size
+pub type CounterId = Size
+
+pub type Status = waiting | called(CounterId) | registered
+
+// `step` is the first one that the family hasn't finished, or the last once it's registered.
+pub data Ticket { step: Step = :documents, status: Status = :waiting }
+
+pub fn Ticket.is_waiting_for(self, step: Step) -> Bool { @status is :waiting and @step == step }
+
+pub fn Ticket.finish_step(edit self) {
+  @status = :waiting
+  match @step {
+    :documents => @step = :clerk
+    :clerk => @step = :signing
+    :signing => @status = :registered
+  }
+}
