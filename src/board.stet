@@ -1,35 +1,44 @@
 // The queue and the counters. Every change goes through `Board.apply`, whose claims are the rules.
 // There are no ports here, so the caller says what time it is.
 import ./rules
-import ./ticket { CounterId, Step, Ticket, TicketId }
+import ./ticket { CounterId, Kind, Step, Ticket, TicketId }
 
 pub data Call { ticket: TicketId, since: Moment }
 pub data Counter { step: Step, call: Call? = none }
 
-pub type Action = issue | finish(CounterId)
+pub type Action = issue(Kind) | finish(CounterId)
 
 pub table Refusal | message: Str {
   no_such_counter | "There's no such counter."
   nobody_there    | "Nobody is at that counter."
 }
 
-pub type Board { pub readonly counters: List<Counter>, pub readonly tickets: List<Ticket> = [] }
+pub type Board {
+  pub readonly counters: List<Counter>,
+  pub readonly max_overtakes: Size,
+  pub readonly tickets: List<Ticket> = [],
+}
   claim rules.no_number_is_at_two_counters(@counters)
   claim rules.calls_match_tickets(@counters, @tickets)
   claim rules.called_tickets_are_shown(@counters, @tickets)
+  claim every ticket in @tickets { ticket.overtaken <= @max_overtakes }
 
 // Makes a board with a free counter for each of these steps.
-pub fn Board.new(counters: [Step]) -> Board {
-  Board { counters: counters.map(step => Counter { step }) }
+pub fn Board.new(counters: [Step], max_overtakes: Size) -> Board {
+  claim result.max_overtakes == max_overtakes and result.tickets.is_empty()
+
+  Board { counters: counters.map(step => Counter { step }), max_overtakes }
 }
 
 // Does what the staff asked for, and then calls families to the counters that are free.
 pub fn Board.apply(edit self, action: Action, now: Moment) {
   claim fails == not rules.is_allowed(old self, action)
   claim if fails { self == old self }
+  claim rules.keeps_setup(old self, self)
   claim if succeeds { rules.keeps_numbers(old @tickets, action, @tickets) }
   claim if succeeds { rules.advances_only_the_finished(old self, action, @tickets) }
   claim rules.calls_by_seniority(old @tickets, @tickets)
+  claim rules.counts_overtakes(old @tickets, @tickets)
   claim if succeeds {
     every counter in @counters { rules.keeps_nobody_waiting(counter, @tickets) }
   }
@@ -40,7 +49,7 @@ pub fn Board.apply(edit self, action: Action, now: Moment) {
 
 fn Board.record(edit self, action: Action) {
   match action {
-    :issue => @tickets.push(Ticket {})
+    :issue(kind) => @tickets.push(Ticket { kind })
     :finish(counter) => @finish(counter)
   }
 }
@@ -53,14 +62,17 @@ fn Board.finish(edit self, counter: CounterId) {
 }
 
 fn Board.fill_counters(edit self, now: Moment) {
+  claim rules.keeps_setup(old self, self)
   claim rules.only_calls(old @tickets, @tickets)
   claim rules.calls_by_seniority(old @tickets, @tickets)
+  claim rules.counts_overtakes(old @tickets, @tickets)
   claim every counter in @counters { rules.keeps_nobody_waiting(counter, @tickets) }
 
   for counter in 0..@counters.size {
-    invariant @counters.size == old @counters.size
+    invariant rules.keeps_setup(old self, self)
     invariant rules.only_calls(old @tickets, @tickets)
     invariant rules.calls_by_seniority(old @tickets, @tickets)
+    invariant rules.counts_overtakes(old @tickets, @tickets)
     invariant every done in 0..counter { rules.keeps_nobody_waiting(@counters[done], @tickets) }
 
     @fill_counter(counter, now)
@@ -72,7 +84,24 @@ fn Board.fill_counter(edit self, counter: CounterId, now: Moment) {
 
   if @counters[counter].call is not none { return }
   step = @counters[counter].step
-  next = @tickets.find_where(ticket => ticket.is_waiting_for(step)) else return
+  next = @next_for(step) else return
+  for edit senior in @tickets[..next] {
+    if senior.is_waiting_for(step) { senior.overtaken += 1 }
+  }
+
   @tickets[next].status = :called(counter)
   @counters[counter].call = Call { ticket: next, since: now }
+}
+
+// The first appointment goes next, unless that would overtake some walk-in once too often. Then the
+// most senior family does.
+fn Board.next_for(self, step: Step) -> TicketId? {
+  first = try @tickets.find_where(ticket => ticket.is_waiting_for(step))
+  appointment = @tickets.find_where(
+    ticket => ticket.is_waiting_for(step) and ticket.kind is :appointment
+  ) else return first
+  is_blocked = @tickets[..appointment].any(
+    senior => senior.is_waiting_for(step) and senior.overtaken >= @max_overtakes
+  )
+  if is_blocked { first } else { appointment }
 }

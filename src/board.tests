@@ -1,8 +1,10 @@
 const opening = Moment.from_ms(0)
+const walk_in = Action.issue(:walk_in)
+const appointment = Action.issue(:appointment)
 
 // Counters 1 and 2 check documents, 3 is the clerk's and 4 is the signing officer's.
 fn after(actions: [Action]) -> Board {
-  var board = Board.new([:documents, :documents, :clerk, :signing])
+  var board = Board.new([:documents, :documents, :clerk, :signing], max_overtakes: 2)
   for action in actions { board.apply(action, opening) }
   board
 }
@@ -10,18 +12,48 @@ fn after(actions: [Action]) -> Board {
 fn Board.serving(self) -> List<TicketId?> { @counters.map(counter => counter.call?.ticket) }
 
 test "a family visits the three steps in turn" {
-  expect after([:issue]).serving() == [0, none, none, none]
-  expect after([:issue, :finish(0)]).serving() == [none, none, 0, none]
-  expect after([:issue, :finish(0), :finish(2)]).serving() == [none, none, none, 0]
-  expect after([:issue, :finish(0), :finish(2), :finish(3)]).tickets[0].status == :registered
+  expect after([walk_in]).serving() == [0, none, none, none]
+  expect after([walk_in, :finish(0)]).serving() == [none, none, 0, none]
+  expect after([walk_in, :finish(0), :finish(2)]).serving() == [none, none, none, 0]
+  expect after([walk_in, :finish(0), :finish(2), :finish(3)]).tickets[0].status == :registered
 }
 
 test "a freed counter calls the most senior family, and not the first to reach its step" {
-  board = after([:issue, :issue, :issue, :finish(0), :finish(0), :finish(1), :finish(2)])
+  board = after([walk_in, walk_in, walk_in, :finish(0), :finish(0), :finish(1), :finish(2)])
   expect board.serving() == [none, none, 1, 0]
 }
 
 test "only a counter that has a family can finish" {
-  expect after([:issue, :finish(2)]) fails :nobody_there
-  expect after([:issue, :finish(4)]) fails :no_such_counter
+  expect after([walk_in, :finish(2)]) fails :nobody_there
+  expect after([walk_in, :finish(4)]) fails :no_such_counter
+}
+
+// Issues these numbers, and returns the order in which a single counter calls them.
+fn call_order(arrivals: [Action], max_overtakes: Size) -> List<TicketId> {
+  var board = Board.new([:documents], max_overtakes), order = List<TicketId>()
+  for arrival in arrivals { board.apply(arrival, opening) }
+  while board.counters[0].call is some(call) {
+    order.push(call.ticket)
+    board.apply(:finish(0), opening)
+  }
+
+  order
+}
+
+test "appointments overtake a walk-in only the set number of times" {
+  arrivals = [walk_in, walk_in, appointment, appointment, appointment]
+  expect call_order(arrivals, 0) == [0, 1, 2, 3, 4]
+  expect call_order(arrivals, 2) == [0, 2, 3, 1, 4]
+  expect call_order(arrivals, 3) == [0, 2, 3, 4, 1]
+}
+
+test "an appointment that came earlier isn't overtaking" {
+  expect call_order([walk_in, walk_in, appointment, walk_in, appointment], 1) == [0, 2, 1, 4, 3]
+}
+
+test "overtakes at one step count against the limit at the next" {
+  var board = Board.new([:documents, :clerk], max_overtakes: 1)
+  for arrival in [walk_in, walk_in, appointment] { board.apply(arrival, opening) }
+  for counter in [0, 0, 0, 1] { board.apply(:finish(counter), opening) }
+  expect board.serving() == [none, 1] and board.tickets[1].overtaken == 1
 }

@@ -7,6 +7,7 @@ pub fn listen(edit app: App, now: Moment) {
     if ui.is_pressed(:char(key)) { app.free_counter(counter, now) }
   }
 
-  if ui.is_pressed(:char('w')) { app.issue(now) }
+  if ui.is_pressed(:char('w')) { app.issue(:walk_in, now) }
+  if ui.is_pressed(:char('a')) { app.issue(:appointment, now) }
   if ui.is_pressed(:char('q')) { ui.quit() }
 }

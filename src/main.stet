@@ -8,10 +8,26 @@ import terminal
 import extra/term_ui as ui
 import ./app { App }
 import ./board { Board }
+import ./ticket { Step }
 import ./view
 
 // Calls families through a birth registry's counters.
-data Options is cli.Cli {}
+data Options {
+  documents: CounterCount = 2,  // counters that check documents
+  clerks: CounterCount = 2,     // clerks' counters
+  officers: CounterCount = 1,   // signing officers' counters
+  overtakes: Size = 2,          // how often appointments may overtake one walk-in
+} where documents + clerks + officers <= 9, "the keys 1 to 9 allow nine counters in all"
+
+Options is cli.Cli
+
+type CounterCount = Int where 1 <= it <= 7
+
+fn Options.counters(self) -> List<Step> {
+  List.filled(@documents, Step.documents)
+    + List.filled(@clerks, Step.clerk)
+    + List.filled(@officers, Step.signing)
+}
 
 // How long the program has to finish after a signal such as SIGTERM.
 const time_to_stop = 5s
@@ -30,8 +46,8 @@ fn run_on_screen(edit app: App) -> ui.Ending {
 }
 
 fn main() -> u8 {
-  _ = cli.read<Options>("now-serving") catch e { return cli.report(e) }
-  var app = App.new(Board.new([:documents, :documents, :clerk, :clerk, :signing]))
+  options = cli.read<Options>("now-serving") catch e { return cli.report(e) }
+  var app = App.new(Board.new(options.counters(), options.overtakes))
   ending = run_on_screen(edit app) catch e {
     return io.report(1, "now-serving: can't use the terminal: {e}")
   }

@@ -36,3 +36,15 @@ test "it says so if there's no terminal" {
   Terminal.attached = false
   expect main() == 1 and Log.lines.any(line => line.contains("can't use the terminal"))
 }
+
+test "the options set the counters" {
+  run_as_written()
+  Env.arguments = ["--clerks", "4"]
+  Stdin.after(1s, "\x03")
+  expect main() == 130 and Stdout.out.contains("1-7")
+}
+
+test "a step with no counter, a tenth counter and a negative limit are refused" {
+  Env.arguments = [each("--officers=0", "--clerks=7", "--overtakes=-1")]
+  expect main() == 2
+}

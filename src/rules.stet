@@ -33,18 +33,26 @@ pub spec fn called_tickets_are_shown(counters: [Counter], tickets: [Ticket]) -> 
 
 pub spec fn is_allowed(was: Board, action: Action) -> Bool {
   match action {
-    :issue => true
+    :issue(_) => true
     :finish(counter) => counter < was.counters.size and was.counters[counter].call is not none
   }
 }
 
+pub spec fn keeps_setup(was: Board, now: Board) -> Bool {
+  now.max_overtakes == was.max_overtakes
+    and now.counters.size == was.counters.size
+    and every id, counter in was.counters { now.counters[id].step == counter.step }
+}
+
 // No number disappears, and a new one is the least senior and starts at the first step.
 pub spec fn keeps_numbers(was: [Ticket], action: Action, now: [Ticket]) -> Bool {
-  if action is :issue {
-    now.size == was.size + 1 and steps_done(now[was.size]) == 0
+  has_every_number = if action is :issue(kind) {
+    now.size == was.size + 1 and steps_done(now[was.size]) == 0 and now[was.size].kind == kind
   } else {
     now.size == was.size
   }
+
+  has_every_number and every id, ticket in was { now[id].kind == ticket.kind }
 }
 
 spec fn steps_done(ticket: Ticket) -> Int {
@@ -70,10 +78,25 @@ spec fn is_newly_called(was: [Ticket], now: [Ticket], id: Int) -> Bool {
     and (id >= was.size or was[id].status != now[id].status)
 }
 
-// Nobody is called ahead of a more senior family that's waiting for the same step.
+// Nobody is called ahead of a more senior family that's waiting for the same step, except an
+// appointment ahead of a walk-in.
 pub spec fn calls_by_seniority(was: [Ticket], now: [Ticket]) -> Bool {
   every junior in 0..now.size {
-    every senior in 0..junior { not is_passed(was, now, senior, junior) }
+    every senior in 0..junior {
+      if is_passed(was, now, senior, junior) {
+        now[senior].kind is :walk_in and now[junior].kind is :appointment
+      }
+    }
+  }
+}
+
+// A family's count goes up by at least the number of later families that were called ahead of it.
+// So the limit on that count is a limit on what really happens.
+pub spec fn counts_overtakes(was: [Ticket], now: [Ticket]) -> Bool {
+  every senior, ticket in now {
+    before = if senior < was.size { was[senior].overtaken } else { 0 }
+    ticket.overtaken
+      >= before + range_list(0, now.size).count(junior => is_passed(was, now, senior, junior))
   }
 }
 
@@ -94,6 +117,7 @@ pub spec fn keeps_nobody_waiting(counter: Counter, tickets: [Ticket]) -> Bool {
 pub spec fn only_calls(was: [Ticket], now: [Ticket]) -> Bool {
   now.size == was.size and every id, ticket in was {
     now[id].step == ticket.step
+      and now[id].kind == ticket.kind
       and (now[id].status == ticket.status
         or (ticket.status is :waiting and now[id].status is :called(_)))
   }

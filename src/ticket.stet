@@ -11,10 +11,21 @@ pub table Step | title: Str {
 pub type TicketId = Size
 pub type CounterId = Size
 
+pub table Kind | title: Str {
+  walk_in      | "walk-in"
+  appointment  | "appointment"
+}
+
 pub type Status = waiting | called(CounterId) | registered
 
-// `step` is the first one that the family hasn't finished, or the last once it's registered.
-pub data Ticket { step: Step = :documents, status: Status = :waiting }
+pub data Ticket {
+  kind: Kind,
+  // The first step that the family hasn't finished, or the last one once it's registered.
+  step: Step = :documents,
+  status: Status = :waiting,
+  // How often a later appointment has been called ahead of this family, over its whole visit.
+  overtaken: Size = 0,
+}
 
 pub fn Ticket.is_waiting_for(self, step: Step) -> Bool { @status is :waiting and @step == step }
 

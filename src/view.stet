@@ -13,7 +13,7 @@ pub fn show(edit app: App, now: Moment) {
   counters(app.board)
   ui.row(height: :fill, () => for step in Step.all { queue(app.board, step) })
   status_line(app)
-  ui.label(" 1-{app.board.counters.size} counter finished  w walk-in  q quit")
+  ui.label(" 1-{app.board.counters.size} counter finished  w walk-in  a appointment  q quit")
 }
 
 fn counters(board: Board) {
@@ -35,7 +35,7 @@ fn queue(board: Board, step: Step) {
     step.title,
     width: :fill,
     () => for id, ticket in board.tickets {
-      if ticket.is_waiting_for(step) { ui.label("{id + 1}") }
+      if ticket.is_waiting_for(step) { ui.label("{id + 1} {ticket.kind.title}") }
     },
   )
 }
