@@ -12,3 +12,8 @@
 4. As a walk-in, I'm overtaken by appointments no more than the set number of times.
 5. I'm never left waiting while an open counter for my step is free.
 6. My number is never lost, or given to another family that day.
+
+## Other rules
+- A family isn't overtaken while it's away, and it keeps the count that it had.
+- A returning family doesn't displace one that has already been called.
+- While a question is open, the digits answer it and free no counter. It stays open after a wrong number.

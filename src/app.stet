@@ -1,11 +1,16 @@
 // The state of the interface, and what the staff can do to it.
-import ./board { Action, Board }
+import ./board { Action, Board, Refusal }
+import ./prompt { Prompt, parse_number }
 import ./ticket { CounterId, Kind }
 
 // The answer to the last key.
 pub type Notice = quiet | done(Text) | refused(Text)
 
-pub type App { pub readonly board: Board, pub readonly notice: Notice = :quiet }
+pub type App {
+  pub readonly board: Board,
+  pub readonly notice: Notice = :quiet,
+  pub readonly prompt: Prompt? = none,
+}
 
 pub fn App.new(take board: Board) -> App { App { board } }
 
@@ -15,10 +20,41 @@ pub fn App.free_counter(edit self, counter: CounterId, now: Moment) {
   _ = @act(:finish(counter), now)
 }
 
+pub fn App.ask(edit self, take question: Prompt) {
+  @prompt = question
+  @notice = :quiet
+}
+
+pub fn App.cancel(edit self) {
+  @prompt = none
+  @notice = :quiet
+}
+
+pub fn App.type_digit(edit self, digit: Char) {
+  if edit @prompt is some(:number(_, typed)) { typed.push_char(digit) }
+}
+
+pub fn App.erase_digit(edit self) {
+  if edit @prompt is some(:number(_, typed)) { _ = typed.pop() }
+}
+
+// After a refusal the question stays open. If it closed, the digits of a second try would free
+// counters.
+pub fn App.enter_number(edit self, now: Moment) {
+  some(:number(command, typed)) = @prompt else return
+  if typed.is_empty() { return }
+  parsed = parse_number(typed)
+  @prompt = :number(command, "")
+  id = parsed else return @refuse(Refusal.no_such_number.message)
+  if @act(command.action(id), now) { @prompt = none }
+}
+
+fn App.refuse(edit self, reason: Str) { @notice = :refused(reason) }
+
 // Returns false if the board refused.
 fn App.act(edit self, action: Action, now: Moment) -> Bool {
   @board.apply(action, now) catch refusal {
-    @notice = :refused(refusal.message)
+    @refuse(refusal.message)
     return false
   }
 
@@ -31,5 +67,8 @@ fn describe(action: Action, board: Board) -> Text {
   match action {
     :issue(kind) => "Number {board.tickets.size} is issued ({kind.title})."
     :finish(counter) => "Counter {counter + 1} has finished."
+    :hold(id) => "Number {id + 1}'s place is held."
+    :come_back(id) => "Number {id + 1} is back in its place."
+    :withdraw(id) => "Number {id + 1} has gone home."
   }
 }

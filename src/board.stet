@@ -1,16 +1,25 @@
 // The queue and the counters. Every change goes through `Board.apply`, whose claims are the rules.
 // There are no ports here, so the caller says what time it is.
 import ./rules
-import ./ticket { CounterId, Kind, Step, Ticket, TicketId }
+import ./ticket { CounterId, Kind, Status, Step, Ticket, TicketId }
 
 pub data Call { ticket: TicketId, since: Moment }
 pub data Counter { step: Step, call: Call? = none }
 
-pub type Action = issue(Kind) | finish(CounterId)
+pub type Action =
+  | issue(Kind)
+  | finish(CounterId)
+  | hold(TicketId)
+  | come_back(TicketId)
+  | withdraw(TicketId)
 
 pub table Refusal | message: Str {
   no_such_counter | "There's no such counter."
   nobody_there    | "Nobody is at that counter."
+  no_such_number  | "That number hasn't been issued."
+  visit_is_over   | "That family's visit is over."
+  already_held    | "That place is already held."
+  not_away        | "That family isn't away."
 }
 
 pub type Board {
@@ -36,6 +45,7 @@ pub fn Board.apply(edit self, action: Action, now: Moment) {
   claim if fails { self == old self }
   claim rules.keeps_setup(old self, self)
   claim if succeeds { rules.keeps_numbers(old @tickets, action, @tickets) }
+  claim if succeeds { rules.moves_only_as_asked(old @tickets, action, @tickets) }
   claim if succeeds { rules.advances_only_the_finished(old self, action, @tickets) }
   claim rules.calls_by_seniority(old @tickets, @tickets)
   claim rules.counts_overtakes(old @tickets, @tickets)
@@ -51,6 +61,9 @@ fn Board.record(edit self, action: Action) {
   match action {
     :issue(kind) => @tickets.push(Ticket { kind })
     :finish(counter) => @finish(counter)
+    :hold(id) => @hold(id)
+    :come_back(id) => @come_back(id)
+    :withdraw(id) => @send_away(id, :withdrawn)
   }
 }
 
@@ -59,6 +72,30 @@ fn Board.finish(edit self, counter: CounterId) {
   call = @counters[counter].call else fail Refusal.nobody_there
   @tickets[call.ticket].finish_step()
   @counters[counter].call = none
+}
+
+fn Board.current_ticket(self, id: TicketId) -> Ticket {
+  ticket = @tickets.get(id) else fail Refusal.no_such_number
+  if ticket.is_over() { fail Refusal.visit_is_over }
+  ticket
+}
+
+fn Board.hold(edit self, id: TicketId) {
+  if @current_ticket(id).status is :held { fail Refusal.already_held }
+  @send_away(id, :held)
+}
+
+fn Board.come_back(edit self, id: TicketId) {
+  if @current_ticket(id).status is not :held { fail Refusal.not_away }
+  @tickets[id].status = :waiting
+}
+
+// Frees the family's counter, if it's at one, and leaves its step unfinished.
+fn Board.send_away(edit self, id: TicketId, status: Status) {
+  require status is not :called(_)
+
+  if @current_ticket(id).status is :called(counter) { @counters[counter].call = none }
+  @tickets[id].status = status
 }
 
 fn Board.fill_counters(edit self, now: Moment) {

@@ -57,3 +57,31 @@ test "overtakes at one step count against the limit at the next" {
   for counter in [0, 0, 0, 1] { board.apply(:finish(counter), opening) }
   expect board.serving() == [none, 1] and board.tickets[1].overtaken == 1
 }
+
+test "a family that fetches a paper comes back to the same step, ahead of later numbers" {
+  expect after([walk_in, walk_in, walk_in, walk_in, :hold(0)]).serving() == [2, 1, none, none]
+  board = after([walk_in, walk_in, walk_in, walk_in, :hold(0), :come_back(0), :finish(1)])
+  expect board.serving() == [2, 0, 1, none]
+}
+
+test "a family isn't called or overtaken while it's away" {
+  board = after([walk_in, walk_in, walk_in, :hold(2), appointment, :finish(0), :finish(1)])
+  expect board.serving() == [3, none, 0, none] and board.tickets[2].overtaken == 0
+}
+
+test "stepping out doesn't give appointments a fresh allowance" {
+  arrivals = List.filled(3, walk_in) + List.filled(3, appointment)
+  board = after(arrivals + [:finish(0), :finish(0), :hold(2), :come_back(2), :finish(0)])
+  expect board.serving()[0] == 2
+}
+
+test "a family that has gone home frees its counter, and can't come back" {
+  expect after([walk_in, :withdraw(0)]).serving() == [none, none, none, none]
+  expect after([walk_in, :withdraw(0), :come_back(0)]) fails :visit_is_over
+}
+
+test "a hold or a return that makes no sense is refused" {
+  expect after([walk_in, :hold(1)]) fails :no_such_number
+  expect after([walk_in, :hold(0), :hold(0)]) fails :already_held
+  expect after([walk_in, :come_back(0)]) fails :not_away
+}

@@ -1,13 +1,36 @@
 // What each key does.
 import extra/term_ui as ui
 import ./app { App }
+import ./prompt { NumberCommand }
 
 pub fn listen(edit app: App, now: Moment) {
+  match app.prompt {
+    none => listen_for_command(edit app, now)
+    some(:number(_, _)) => listen_for_number(edit app, now)
+    some(:quit) => if ui.is_pressed(:char('y')) { ui.quit() }
+  }
+
+  if ui.is_pressed(:escape) or ui.is_pressed(:char('n')) { app.cancel() }
+}
+
+fn listen_for_command(edit app: App, now: Moment) {
   for counter, key in "123456789".char_list() {
     if ui.is_pressed(:char(key)) { app.free_counter(counter, now) }
   }
 
   if ui.is_pressed(:char('w')) { app.issue(:walk_in, now) }
   if ui.is_pressed(:char('a')) { app.issue(:appointment, now) }
-  if ui.is_pressed(:char('q')) { ui.quit() }
+  if ui.is_pressed(:char('q')) { app.ask(:quit) }
+  for command in NumberCommand.all {
+    if ui.is_pressed(:char(command.key)) { app.ask(:number(command, "")) }
+  }
+}
+
+fn listen_for_number(edit app: App, now: Moment) {
+  for digit in "0123456789".chars {
+    if ui.is_pressed(:char(digit)) { app.type_digit(digit) }
+  }
+
+  if ui.is_pressed(:backspace) { app.erase_digit() }
+  if ui.is_pressed(:enter) { app.enter_number(now) }
 }

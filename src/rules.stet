@@ -35,6 +35,10 @@ pub spec fn is_allowed(was: Board, action: Action) -> Bool {
   match action {
     :issue(_) => true
     :finish(counter) => counter < was.counters.size and was.counters[counter].call is not none
+    :hold(id) => id < was.tickets.size and was.tickets[id].status is :waiting | :called(_)
+    :come_back(id) => id < was.tickets.size and was.tickets[id].status is :held
+    :withdraw(id) =>
+      id < was.tickets.size and not (was.tickets[id].status is :registered | :withdrawn)
   }
 }
 
@@ -69,6 +73,25 @@ pub spec fn advances_only_the_finished(was: Board, action: Action, now: [Ticket]
   every id, ticket in was.tickets {
     is_finished = action is :finish(counter) and ticket.status is :called(at) and at == counter
     id < now.size and steps_done(now[id]) == steps_done(ticket) + (if is_finished { 1 } else { 0 })
+  }
+}
+
+spec fn is_in_line(ticket: Ticket) -> Bool { ticket.status is :waiting | :called(_) }
+
+// The family that an action is about goes where the action says. All that can happen to another is
+// that it's called while it waits.
+pub spec fn moves_only_as_asked(was: [Ticket], action: Action, now: [Ticket]) -> Bool {
+  every id, ticket in was { id < now.size and is_fair_move(id, ticket, action, now[id]) }
+}
+
+spec fn is_fair_move(id: Int, was: Ticket, action: Action, now: Ticket) -> Bool {
+  match action {
+    :finish(counter) if was.status == :called(counter) =>
+      is_in_line(now) or now.status is :registered
+    :hold(named) if named == id => now.status is :held
+    :come_back(named) if named == id => is_in_line(now)
+    :withdraw(named) if named == id => now.status is :withdrawn
+    else => now.status == was.status or (was.status is :waiting and now.status is :called(_))
   }
 }
 

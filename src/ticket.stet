@@ -16,7 +16,12 @@ pub table Kind | title: Str {
   appointment  | "appointment"
 }
 
-pub type Status = waiting | called(CounterId) | registered
+pub type Status =
+  | waiting
+  | called(CounterId)
+  | held  // out of the room, with its place kept
+  | registered
+  | withdrawn  // gone for the day, without finishing
 
 pub data Ticket {
   kind: Kind,
@@ -28,6 +33,8 @@ pub data Ticket {
 }
 
 pub fn Ticket.is_waiting_for(self, step: Step) -> Bool { @status is :waiting and @step == step }
+
+pub fn Ticket.is_over(self) -> Bool { @status is :registered | :withdrawn }
 
 pub fn Ticket.finish_step(edit self) {
   @status = :waiting

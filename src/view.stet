@@ -4,7 +4,8 @@ import extra/tui { Style }
 import ./app { App }
 import ./board { Board }
 import ./keys
-import ./ticket { Step }
+import ./prompt { NumberCommand }
+import ./ticket { Step, Ticket, TicketId }
 
 // This runs again after every key or timer, so the state only changes inside a handler.
 pub fn show(edit app: App, now: Moment) {
@@ -13,7 +14,7 @@ pub fn show(edit app: App, now: Moment) {
   counters(app.board)
   ui.row(height: :fill, () => for step in Step.all { queue(app.board, step) })
   status_line(app)
-  ui.label(" 1-{app.board.counters.size} counter finished  w walk-in  a appointment  q quit")
+  help_lines(app)
 }
 
 fn counters(board: Board) {
@@ -35,9 +36,19 @@ fn queue(board: Board, step: Step) {
     step.title,
     width: :fill,
     () => for id, ticket in board.tickets {
-      if ticket.is_waiting_for(step) { ui.label("{id + 1} {ticket.kind.title}") }
+      if ticket.step == step and ticket.status is :waiting | :held { queue_row(id, ticket) }
     },
   )
+}
+
+fn queue_row(id: TicketId, ticket: Ticket) {
+  number = "{id + 1}".pad_start(3)
+  ui.row(padding: (1, 0), () => {
+    ui.label(number, style: Style { bold: true })
+    if ticket.kind is :appointment { ui.label(" appt") }
+    ui.spacer()
+    if ticket.status is :held { ui.label("place held") }
+  })
 }
 
 fn status_line(app: App) {
@@ -46,4 +57,24 @@ fn status_line(app: App) {
     :done(text) => ui.label(" {text}")
     :refused(text) => ui.label(" {text}", style: Style { color: :red, bold: true })
   }
+}
+
+fn help_lines(app: App) {
+  match app.prompt {
+    none => {
+      about_numbers = NumberCommand.all.map(command => "{command.key} {command.help}").join(" · ")
+      ui.column(style: Style { dim: true }, () => {
+        ui.label(" 1-{app.board.counters.size} counter finished · w walk-in · a appointment")
+        ui.label(" {about_numbers} · q quit")
+      })
+    }
+    some(:number(command, typed)) =>
+      question("{command.question} {typed}_", "Enter confirms · Esc cancels")
+    some(:quit) => question("Switch the board off?", "y yes · n no")
+  }
+}
+
+fn question(text: Str, answers: Str) {
+  ui.label(" {text}", style: Style { reverse: true, bold: true })
+  ui.label(" {answers}", style: Style { dim: true })
 }

@@ -1,0 +1,26 @@
+// The keys that need more from the staff before they act.
+import ./board { Action }
+import ./ticket { TicketId }
+
+pub type Prompt = number(NumberCommand, typed: Text) | quit
+
+// The commands that are followed by a family's number and Enter.
+pub table NumberCommand | key: Char | help: Str    | question: Str {
+  hold                  | 'h'       | "hold place" | "Hold a place for which number?"
+  come_back             | 'r'       | "returned"   | "Which number has returned?"
+  withdraw              | 'x'       | "gone home"  | "Which number has gone home?"
+}
+
+pub fn NumberCommand.action(self, id: TicketId) -> Action {
+  match self {
+    :hold => :hold(id)
+    :come_back => :come_back(id)
+    :withdraw => :withdraw(id)
+  }
+}
+
+// Returns none if this can't be anybody's number.
+pub fn parse_number(typed: Str) -> TicketId? {
+  number = try typed.to_int()
+  if number >= 1 { TicketId.of(number - 1) } else { none }
+}
