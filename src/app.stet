@@ -20,6 +20,11 @@ pub fn App.free_counter(edit self, counter: CounterId, now: Moment) {
   _ = @act(:finish(counter), now)
 }
 
+// Does whatever is due by now. Call it every second or so.
+pub fn App.tick(edit self, now: Moment) {
+  if @board.tickets.any(ticket => ticket.is_due_for_recall(now)) { _ = @act(:recall, now) }
+}
+
 pub fn App.ask(edit self, take question: Prompt) {
   @prompt = question
   @notice = :quiet
@@ -67,6 +72,10 @@ fn describe(action: Action, board: Board) -> Text {
   match action {
     :issue(kind) => "Number {board.tickets.size} is issued ({kind.title})."
     :finish(counter) => "Counter {counter + 1} has finished."
+    :miss(id) if board.tickets[id].status is :held =>
+      "Number {id + 1} keeps missing its call, so its place is held."
+    :miss(id) => "Number {id + 1} missed its call, and will be called again."
+    :recall => "Missed numbers are back in line."
     :hold(id) => "Number {id + 1}'s place is held."
     :come_back(id) => "Number {id + 1} is back in its place."
     :withdraw(id) => "Number {id + 1} has gone home."

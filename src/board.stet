@@ -9,6 +9,8 @@ pub data Counter { step: Step, call: Call? = none }
 pub type Action =
   | issue(Kind)
   | finish(CounterId)
+  | miss(TicketId)
+  | recall  // puts the missed numbers that are due back in line
   | hold(TicketId)
   | come_back(TicketId)
   | withdraw(TicketId)
@@ -20,6 +22,7 @@ pub table Refusal | message: Str {
   visit_is_over   | "That family's visit is over."
   already_held    | "That place is already held."
   not_away        | "That family isn't away."
+  not_called      | "That number isn't being called."
 }
 
 pub type Board {
@@ -46,6 +49,7 @@ pub fn Board.apply(edit self, action: Action, now: Moment) {
   claim rules.keeps_setup(old self, self)
   claim if succeeds { rules.keeps_numbers(old @tickets, action, @tickets) }
   claim if succeeds { rules.moves_only_as_asked(old @tickets, action, @tickets) }
+  claim if action is :recall { rules.has_no_overdue_recall(@tickets, now) }
   claim if succeeds { rules.advances_only_the_finished(old self, action, @tickets) }
   claim rules.calls_by_seniority(old @tickets, @tickets)
   claim rules.counts_overtakes(old @tickets, @tickets)
@@ -53,14 +57,16 @@ pub fn Board.apply(edit self, action: Action, now: Moment) {
     every counter in @counters { rules.keeps_nobody_waiting(counter, @tickets) }
   }
 
-  @record(action)
+  @record(action, now)
   @fill_counters(now)
 }
 
-fn Board.record(edit self, action: Action) {
+fn Board.record(edit self, action: Action, now: Moment) {
   match action {
     :issue(kind) => @tickets.push(Ticket { kind })
     :finish(counter) => @finish(counter)
+    :miss(id) => @miss(id, now)
+    :recall => @recall(now)
     :hold(id) => @hold(id)
     :come_back(id) => @come_back(id)
     :withdraw(id) => @send_away(id, :withdrawn)
@@ -80,14 +86,28 @@ fn Board.current_ticket(self, id: TicketId) -> Ticket {
   ticket
 }
 
+fn Board.miss(edit self, id: TicketId, now: Moment) {
+  ticket = @current_ticket(id)
+  if ticket.status is not :called(_) { fail Refusal.not_called }
+  @send_away(id, ticket.status_after_miss(now))
+  @tickets[id].misses += 1
+}
+
+fn Board.recall(edit self, now: Moment) {
+  for edit ticket in @tickets {
+    if ticket.is_due_for_recall(now) { ticket.status = :waiting }
+  }
+}
+
 fn Board.hold(edit self, id: TicketId) {
   if @current_ticket(id).status is :held { fail Refusal.already_held }
   @send_away(id, :held)
 }
 
 fn Board.come_back(edit self, id: TicketId) {
-  if @current_ticket(id).status is not :held { fail Refusal.not_away }
+  if @current_ticket(id).status is :waiting | :called(_) { fail Refusal.not_away }
   @tickets[id].status = :waiting
+  @tickets[id].misses = 0
 }
 
 // Frees the family's counter, if it's at one, and leaves its step unfinished.

@@ -85,3 +85,36 @@ test "a hold or a return that makes no sense is refused" {
   expect after([walk_in, :hold(0), :hold(0)]) fails :already_held
   expect after([walk_in, :come_back(0)]) fails :not_away
 }
+
+test "a missed number sits out for two minutes, and is then called in its old place" {
+  var board = after(List.filled(5, walk_in) + [:miss(0)])
+  board.apply(:recall, opening + 119s)
+  board.apply(:finish(0), opening + 119s)
+  expect board.serving() == [3, 1, 2, none]
+  board.apply(:recall, opening + 2m)
+  board.apply(:finish(1), opening + 2m)
+  expect board.serving() == [3, 0, 2, none]
+}
+
+test "after two recalls in a row, a number's place is held until it returns" {
+  var board = after([walk_in])
+  for round in 0..3 {
+    board.apply(:miss(0), opening + 2m * round)
+    board.apply(:recall, opening + 2m * (round + 1))
+  }
+
+  expect board.tickets[0].status == :held
+  board.apply(:come_back(0), opening + 1h)
+  board.apply(:miss(0), opening + 1h)
+  expect board.tickets[0].status is :missed(_)
+}
+
+test "setting the clock back doesn't strand a missed number" {
+  var board = after([walk_in, :miss(0)])
+  board.apply(:recall, opening - 1h)
+  expect board.serving()[0] == 0
+}
+
+test "a number that isn't being called can't be missed" {
+  expect after([walk_in, walk_in, walk_in, :miss(2)]) fails :not_called
+}

@@ -6,6 +6,7 @@ pub type Prompt = number(NumberCommand, typed: Text) | quit
 
 // The commands that are followed by a family's number and Enter.
 pub table NumberCommand | key: Char | help: Str    | question: Str {
+  miss                  | 'm'       | "missed"     | "Which number didn't answer?"
   hold                  | 'h'       | "hold place" | "Hold a place for which number?"
   come_back             | 'r'       | "returned"   | "Which number has returned?"
   withdraw              | 'x'       | "gone home"  | "Which number has gone home?"
@@ -13,6 +14,7 @@ pub table NumberCommand | key: Char | help: Str    | question: Str {
 
 pub fn NumberCommand.action(self, id: TicketId) -> Action {
   match self {
+    :miss => :miss(id)
     :hold => :hold(id)
     :come_back => :come_back(id)
     :withdraw => :withdraw(id)

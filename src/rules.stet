@@ -33,10 +33,12 @@ pub spec fn called_tickets_are_shown(counters: [Counter], tickets: [Ticket]) -> 
 
 pub spec fn is_allowed(was: Board, action: Action) -> Bool {
   match action {
-    :issue(_) => true
+    :issue(_) | :recall => true
+    :miss(id) => id < was.tickets.size and was.tickets[id].status is :called(_)
     :finish(counter) => counter < was.counters.size and was.counters[counter].call is not none
-    :hold(id) => id < was.tickets.size and was.tickets[id].status is :waiting | :called(_)
-    :come_back(id) => id < was.tickets.size and was.tickets[id].status is :held
+    :hold(id) =>
+      id < was.tickets.size and was.tickets[id].status is :waiting | :called(_) | :missed(_)
+    :come_back(id) => id < was.tickets.size and was.tickets[id].status is :held | :missed(_)
     :withdraw(id) =>
       id < was.tickets.size and not (was.tickets[id].status is :registered | :withdrawn)
   }
@@ -88,10 +90,18 @@ spec fn is_fair_move(id: Int, was: Ticket, action: Action, now: Ticket) -> Bool 
   match action {
     :finish(counter) if was.status == :called(counter) =>
       is_in_line(now) or now.status is :registered
+    :miss(named) if named == id => now.status is :missed(_) | :held
+    :recall if was.status is :missed(_) => now.status == was.status or is_in_line(now)
     :hold(named) if named == id => now.status is :held
     :come_back(named) if named == id => is_in_line(now)
     :withdraw(named) if named == id => now.status is :withdrawn
     else => now.status == was.status or (was.status is :waiting and now.status is :called(_))
+  }
+}
+
+pub spec fn has_no_overdue_recall(tickets: [Ticket], time: Moment) -> Bool {
+  every ticket in tickets {
+    if ticket.status is :missed(since) { 0s <= time - since < 2m }
   }
 }
 

@@ -1,5 +1,9 @@
 // One family's visit: the steps that it takes, and where it has got to.
 
+// A missed number sits out this long, so that the next free counter doesn't just call it again.
+pub const recall_delay = 2m
+const max_recalls = 2
+
 pub table Step | title: Str {
   documents    | "Documents"
   clerk        | "Clerk"
@@ -19,7 +23,8 @@ pub table Kind | title: Str {
 pub type Status =
   | waiting
   | called(CounterId)
-  | held  // out of the room, with its place kept
+  | missed(since: Moment)  // it didn't answer, and will be called again
+  | held                   // out of the room, with its place kept
   | registered
   | withdrawn  // gone for the day, without finishing
 
@@ -30,6 +35,8 @@ pub data Ticket {
   status: Status = :waiting,
   // How often a later appointment has been called ahead of this family, over its whole visit.
   overtaken: Size = 0,
+  // The calls that it has missed since it was last seen.
+  misses: Size = 0,
 }
 
 pub fn Ticket.is_waiting_for(self, step: Step) -> Bool { @status is :waiting and @step == step }
@@ -38,9 +45,19 @@ pub fn Ticket.is_over(self) -> Bool { @status is :registered | :withdrawn }
 
 pub fn Ticket.finish_step(edit self) {
   @status = :waiting
+  @misses = 0
   match @step {
     :documents => @step = :clerk
     :clerk => @step = :signing
     :signing => @status = :registered
   }
+}
+
+pub fn Ticket.status_after_miss(self, now: Moment) -> Status {
+  if @misses < max_recalls { :missed(now) } else { :held }
+}
+
+// A miss is in the future if the clock has been set back, and that mustn't delay its recall.
+pub fn Ticket.is_due_for_recall(self, now: Moment) -> Bool {
+  @status is :missed(since) and (now < since or now - since >= recall_delay)
 }

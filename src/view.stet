@@ -10,6 +10,8 @@ import ./ticket { Step, Ticket, TicketId }
 // This runs again after every key or timer, so the state only changes inside a handler.
 pub fn show(edit app: App, now: Moment) {
   keys.listen(edit app, now)
+  if ui.every("tick", 1s) { app.tick(now) }
+
   ui.label(" BIRTH REGISTRY · NOW SERVING", style: Style { bold: true })
   counters(app.board)
   ui.row(height: :fill, () => for step in Step.all { queue(app.board, step) })
@@ -36,7 +38,9 @@ fn queue(board: Board, step: Step) {
     step.title,
     width: :fill,
     () => for id, ticket in board.tickets {
-      if ticket.step == step and ticket.status is :waiting | :held { queue_row(id, ticket) }
+      if ticket.step == step and ticket.status is :waiting | :missed(_) | :held {
+        queue_row(id, ticket)
+      }
     },
   )
 }
@@ -48,6 +52,7 @@ fn queue_row(id: TicketId, ticket: Ticket) {
     if ticket.kind is :appointment { ui.label(" appt") }
     ui.spacer()
     if ticket.status is :held { ui.label("place held") }
+    if ticket.status is :missed(_) { ui.label("missed") }
   })
 }
 

@@ -71,3 +71,10 @@ test "q asks first" {
   _ = room.press("qy")
   expect room.session.has_quit()
 }
+
+test "a missed number is recalled with no key pressed" {
+  var room = Room.new()
+  expect room.press("wm1\r").contains("Number 1 missed its call")
+  _ = room.wait(2m)
+  expect room.app.board.tickets[0].status == :called(0)
+}
