@@ -54,6 +54,10 @@ pub fn App.enter_number(edit self, now: Moment) {
   if @act(command.action(id), now) { @prompt = none }
 }
 
+pub fn App.open_or_close(edit self, counter: CounterId, now: Moment) {
+  if @act(:open_or_close(counter), now) { @prompt = none }
+}
+
 fn App.refuse(edit self, reason: Str) { @notice = :refused(reason) }
 
 // Returns false if the board refused.
@@ -79,5 +83,7 @@ fn describe(action: Action, board: Board) -> Text {
     :hold(id) => "Number {id + 1}'s place is held."
     :come_back(id) => "Number {id + 1} is back in its place."
     :withdraw(id) => "Number {id + 1} has gone home."
+    :open_or_close(counter) if board.counters[counter].is_open => "Counter {counter + 1} is open."
+    :open_or_close(counter) => "Counter {counter + 1} will call nobody else."
   }
 }

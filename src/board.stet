@@ -4,7 +4,9 @@ import ./rules
 import ./ticket { CounterId, Kind, Status, Step, Ticket, TicketId }
 
 pub data Call { ticket: TicketId, since: Moment }
-pub data Counter { step: Step, call: Call? = none }
+
+// A counter that closes keeps the family that it has, and calls no more.
+pub data Counter { step: Step, is_open: Bool = true, call: Call? = none }
 
 pub type Action =
   | issue(Kind)
@@ -14,6 +16,7 @@ pub type Action =
   | hold(TicketId)
   | come_back(TicketId)
   | withdraw(TicketId)
+  | open_or_close(CounterId)
 
 pub table Refusal | message: Str {
   no_such_counter | "There's no such counter."
@@ -70,6 +73,7 @@ fn Board.record(edit self, action: Action, now: Moment) {
     :hold(id) => @hold(id)
     :come_back(id) => @come_back(id)
     :withdraw(id) => @send_away(id, :withdrawn)
+    :open_or_close(counter) => @open_or_close(counter)
   }
 }
 
@@ -78,6 +82,11 @@ fn Board.finish(edit self, counter: CounterId) {
   call = @counters[counter].call else fail Refusal.nobody_there
   @tickets[call.ticket].finish_step()
   @counters[counter].call = none
+}
+
+fn Board.open_or_close(edit self, counter: CounterId) {
+  if counter >= @counters.size { fail Refusal.no_such_counter }
+  @counters[counter].is_open = not @counters[counter].is_open
 }
 
 fn Board.current_ticket(self, id: TicketId) -> Ticket {
@@ -139,7 +148,7 @@ fn Board.fill_counters(edit self, now: Moment) {
 fn Board.fill_counter(edit self, counter: CounterId, now: Moment) {
   require counter < @counters.size
 
-  if @counters[counter].call is not none { return }
+  if not @counters[counter].is_open or @counters[counter].call is not none { return }
   step = @counters[counter].step
   next = @next_for(step) else return
   for edit senior in @tickets[..next] {

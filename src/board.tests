@@ -118,3 +118,12 @@ test "setting the clock back doesn't strand a missed number" {
 test "a number that isn't being called can't be missed" {
   expect after([walk_in, walk_in, walk_in, :miss(2)]) fails :not_called
 }
+
+test "a counter that closes finishes its family, and calls the next only when it reopens" {
+  var board = after([walk_in, walk_in, walk_in, :open_or_close(0)])
+  expect board.serving() == [0, 1, none, none]
+  board.apply(:finish(0), opening)
+  expect board.serving() == [none, 1, 0, none]
+  board.apply(:open_or_close(0), opening)
+  expect board.serving() == [2, 1, 0, none]
+}

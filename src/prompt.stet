@@ -2,7 +2,7 @@
 import ./board { Action }
 import ./ticket { TicketId }
 
-pub type Prompt = number(NumberCommand, typed: Text) | quit
+pub type Prompt = number(NumberCommand, typed: Text) | counter_to_switch | quit
 
 // The commands that are followed by a family's number and Enter.
 pub table NumberCommand | key: Char | help: Str    | question: Str {

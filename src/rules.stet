@@ -34,6 +34,7 @@ pub spec fn called_tickets_are_shown(counters: [Counter], tickets: [Ticket]) -> 
 pub spec fn is_allowed(was: Board, action: Action) -> Bool {
   match action {
     :issue(_) | :recall => true
+    :open_or_close(counter) => counter < was.counters.size
     :miss(id) => id < was.tickets.size and was.tickets[id].status is :called(_)
     :finish(counter) => counter < was.counters.size and was.counters[counter].call is not none
     :hold(id) =>
@@ -141,7 +142,7 @@ spec fn is_passed(was: [Ticket], now: [Ticket], senior: Int, junior: Int) -> Boo
 }
 
 pub spec fn keeps_nobody_waiting(counter: Counter, tickets: [Ticket]) -> Bool {
-  counter.call is not none or every ticket in tickets {
+  not counter.is_open or counter.call is not none or every ticket in tickets {
     not (ticket.status is :waiting and ticket.step == counter.step)
   }
 }

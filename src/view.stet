@@ -24,7 +24,13 @@ fn counters(board: Board) {
     () => for id, counter in board.counters {
       ui.panel("Counter {id + 1}", width: :fill, () => {
         ui.label(
-          if counter.call is some(call) { "{call.ticket + 1}" } else { "free" },
+          if counter.call is some(call) {
+            "{call.ticket + 1}"
+          } else if counter.is_open {
+            "free"
+          } else {
+            "closed"
+          },
           align: :center,
         )
         ui.label(counter.step.title, align: :center)
@@ -69,12 +75,15 @@ fn help_lines(app: App) {
     none => {
       about_numbers = NumberCommand.all.map(command => "{command.key} {command.help}").join(" · ")
       ui.column(style: Style { dim: true }, () => {
-        ui.label(" 1-{app.board.counters.size} counter finished · w walk-in · a appointment")
+        ui.label(
+          " 1-{app.board.counters.size} counter finished · w walk-in · a appointment · c close or open a counter"
+        )
         ui.label(" {about_numbers} · q quit")
       })
     }
     some(:number(command, typed)) =>
       question("{command.question} {typed}_", "Enter confirms · Esc cancels")
+    some(:counter_to_switch) => question("Close or open which counter?", "Esc cancels")
     some(:quit) => question("Switch the board off?", "y yes · n no")
   }
 }

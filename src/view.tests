@@ -78,3 +78,9 @@ test "a missed number is recalled with no key pressed" {
   _ = room.wait(2m)
   expect room.app.board.tickets[0].status == :called(0)
 }
+
+test "c and a counter's key close it and open it" {
+  expect screen_after("c2").contains("closed")
+  expect screen_after("c2c2").contains("Counter 2 is open.")
+  expect screen_after("wc91").contains("Counter 1 will call nobody else.")
+}
