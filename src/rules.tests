@@ -1,0 +1,128 @@
+// Compares the board with a plain model, which is written from the spec and README.md and calls
+// none of the board's code.
+import random
+import ./ticket { Step }
+
+const steps: List<Step> = [:documents, :documents, :clerk, :clerk, :signing]
+
+data Family {
+  has_appointment: Bool,
+  steps_done: Int = 0,
+  counter: Int? = none,
+  recall_minute: Int? = none,
+  is_held: Bool = false,
+  has_left: Bool = false,
+  misses: Int = 0,
+  overtaken_by: List<Int> = [],
+}
+
+type Model { limit: Int, families: List<Family> = [], closed: Set<Int> = Set() }
+
+fn Model.family_at(self, counter: Int) -> Size? {
+  @families.find_where(family => family.counter == counter)
+}
+
+// Returns false if the action makes no sense.
+fn Model.act(edit self, action: Action, minute: Int) -> Bool {
+  match action {
+    :issue(kind) => @families.push(Family { has_appointment: kind is :appointment })
+    :finish(counter) => {
+      id = @family_at(counter) else return false
+      edit family = @families[id]
+      family.steps_done += 1
+      family.has_left = family.steps_done == 3
+      family.counter = none
+      family.misses = 0
+    }
+    :recall => for edit family in @families {
+      if family.recall_minute is some(due) and due <= minute { family.recall_minute = none }
+    }
+    :open_or_close(counter) if counter >= steps.size => return false
+    :open_or_close(counter) => if @closed.has(counter) {
+      @closed.retain(other => other != counter)
+    } else {
+      @closed.add(counter)
+    }
+    :miss(id) | :hold(id) | :come_back(id) | :withdraw(id) =>
+      return id < @families.size and @families[id].act(action, minute)
+  }
+
+  true
+}
+
+fn Family.act(edit self, action: Action, minute: Int) -> Bool {
+  if @has_left { return false }
+  match action {
+    :miss(_) if @counter is not none => {
+      @misses += 1
+      @is_held = @misses == 3
+    }
+    :hold(_) if not @is_held => @is_held = true
+    :come_back(_) if @is_held or @recall_minute is not none => {
+      @is_held = false
+      @misses = 0
+    }
+    :withdraw(_) => @has_left = true
+    else => return false
+  }
+
+  @counter = none
+  @recall_minute = if action is :miss(_) and not @is_held { minute + 2 } else { none }
+  true
+}
+
+fn Model.call_to(edit self, counter: Int) {
+  if @closed.has(counter) or @family_at(counter) is not none { return }
+  var line = List<Int>()
+  for id, family in @families {
+    is_away = family.is_held or family.has_left or family.recall_minute is not none
+    if not is_away and family.counter is none and family.steps_done == Int(steps[counter]) {
+      line.push(id)
+    }
+  }
+
+  if line.is_empty() { return }
+  var place = line.find_where(id => @families[id].has_appointment) else 0
+  if line[..place].any(id => @families[id].overtaken_by.size == @limit) { place = 0 }
+  for id in line[..place] { @families[id].overtaken_by.push(line[place]) }
+  @families[line[place]].counter = counter
+}
+
+// Some of these name a counter or a number that doesn't exist.
+fn random_action(edit rng: random.Rng, issued: Size) -> Action {
+  counter = rng.below(steps.size + 1)
+  id = rng.below(issued + 1)
+  match rng.below(20) {
+    0..=1 => :issue(:walk_in)
+    2 => :issue(:appointment)
+    3..=8 => :finish(counter)
+    9..=12 => :miss(id)
+    13..=14 => :recall
+    15 => :hold(id)
+    16..=17 => :come_back(id)
+    18 => :withdraw(id)
+    else => :open_or_close(counter)
+  }
+}
+
+test "the board agrees with the model through many random days" {
+  for seed in 0..200 {
+    limit = seed % 4
+    var rng = random.new(seed), board = Board.new(steps, limit), model = Model { limit }
+    for minute in 0..300 {
+      action = random_action(edit rng, board.tickets.size)
+      var is_accepted = true
+      board.apply(action, Moment.epoch() + 1m * minute) catch _ { is_accepted = false }
+      expect is_accepted == model.act(action, minute)
+      for id, counter in board.counters {
+        model.call_to(id)
+        expect counter.call?.ticket == model.family_at(id)
+      }
+
+      expect board.tickets.map(ticket => (Int(ticket.overtaken), ticket.status is :held))
+        == model.families.map(
+          family => (family.overtaken_by.size, family.is_held and not family.has_left)
+        )
+    }
+  }
+}
