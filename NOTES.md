@@ -17,3 +17,4 @@
 - A family isn't overtaken while it's away, and it keeps the count that it had.
 - A returning family doesn't displace one that has already been called.
 - While a question is open, the digits answer it and free no counter. It stays open after a wrong number.
+- A counter's key is refused within two seconds of its call, and while the key is held down.

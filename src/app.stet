@@ -3,6 +3,14 @@ import ./board { Action, Board, Refusal }
 import ./prompt { Prompt, parse_number }
 import ./ticket { CounterId, Kind }
 
+// Nobody is served this quickly, so a counter's key that comes sooner is a slip.
+const min_service_time = 2s
+
+// A key that's held down repeats at least this often.
+const key_repeat_time = 700ms
+
+data Press { counter: CounterId, time: Moment }
+
 // The answer to the last key.
 pub type Notice = quiet | done(Text) | refused(Text)
 
@@ -10,14 +18,32 @@ pub type App {
   pub readonly board: Board,
   pub readonly notice: Notice = :quiet,
   pub readonly prompt: Prompt? = none,
+  last_press: Press? = none,
 }
 
 pub fn App.new(take board: Board) -> App { App { board } }
 
 pub fn App.issue(edit self, kind: Kind, now: Moment) { _ = @act(:issue(kind), now) }
 
+// A key that's pressed twice or held down would send the next family past its step unseen.
 pub fn App.free_counter(edit self, counter: CounterId, now: Moment) {
+  is_slip = @has_just_called(counter, now) or @is_key_repeat(counter, now)
+  @last_press = Press { counter, time: now }
+  if is_slip {
+    return @refuse(
+      "Too quick. If counter {counter + 1} has finished, wait a moment and press again."
+    )
+  }
+
   _ = @act(:finish(counter), now)
+}
+
+fn App.has_just_called(self, counter: CounterId, now: Moment) -> Bool {
+  @board.counters.get(counter)?.call is some(call) and 0s <= now - call.since < min_service_time
+}
+
+fn App.is_key_repeat(self, counter: CounterId, now: Moment) -> Bool {
+  @last_press is some(last) and last.counter == counter and 0s <= now - last.time < key_repeat_time
 }
 
 // Does whatever is due by now. Call it every second or so.

@@ -84,3 +84,36 @@ test "c and a counter's key close it and open it" {
   expect screen_after("c2c2").contains("Counter 2 is open.")
   expect screen_after("wc91").contains("Counter 1 will call nobody else.")
 }
+
+test "a key that's pressed twice or held down doesn't send the next family on" {
+  var room = Room.new()
+  _ = room.press("ww")
+  _ = room.wait(1m)
+  expect room.press("11").contains("Too quick.")
+  for _ in 0..100 {
+    _ = room.wait(50ms)
+    _ = room.press("1")
+  }
+
+  expect room.app.board.tickets.map(ticket => ticket.step) == [:clerk, :documents]
+  _ = room.wait(1s)
+  expect room.press("1").contains("Counter 1 has finished.")
+}
+
+test "several counters can finish at the same moment" {
+  var room = Room.new()
+  for typed in ["www", "1", "21", each("123", "321", "2w13")] {
+    _ = room.wait(1m)
+    _ = room.press(typed)
+  }
+
+  expect room.app.board.tickets[..3].map(ticket => ticket.status)
+    == [:registered, :called(2), :called(1)]
+}
+
+test "a counter can finish after the clock is set back" {
+  var room = Room.new()
+  _ = room.press("w")
+  room.now -= 1h
+  expect room.press("1").contains("Counter 1 has finished.")
+}
