@@ -1,5 +1,7 @@
 // The state of the interface, and what the staff can do to it.
 import ./board { Action, Board, Refusal }
+import ./day { Day }
+import ./forecast { Wait }
 import ./prompt { Prompt, parse_number }
 import ./ticket { CounterId, Kind }
 
@@ -15,13 +17,14 @@ data Press { counter: CounterId, time: Moment }
 pub type Notice = quiet | done(Text) | refused(Text)
 
 pub type App {
-  pub readonly board: Board,
+  pub readonly day: Day,
+  pub readonly waits: List<Wait?>,
   pub readonly notice: Notice = :quiet,
   pub readonly prompt: Prompt? = none,
   last_press: Press? = none,
 }
 
-pub fn App.new(take board: Board) -> App { App { board } }
+pub fn App.new(take day: Day, now: Moment) -> App { App { waits: forecast.waits(day, now), day } }
 
 pub fn App.issue(edit self, kind: Kind, now: Moment) { _ = @act(:issue(kind), now) }
 
@@ -39,7 +42,7 @@ pub fn App.free_counter(edit self, counter: CounterId, now: Moment) {
 }
 
 fn App.has_just_called(self, counter: CounterId, now: Moment) -> Bool {
-  @board.counters.get(counter)?.call is some(call) and 0s <= now - call.since < min_service_time
+  @day.board.counters.get(counter)?.call is some(call) and 0s <= now - call.since < min_service_time
 }
 
 fn App.is_key_repeat(self, counter: CounterId, now: Moment) -> Bool {
@@ -48,8 +51,11 @@ fn App.is_key_repeat(self, counter: CounterId, now: Moment) -> Bool {
 
 // Does whatever is due by now. Call it every second or so.
 pub fn App.tick(edit self, now: Moment) {
-  if @board.tickets.any(ticket => ticket.is_due_for_recall(now)) { _ = @act(:recall, now) }
+  if @day.board.tickets.any(ticket => ticket.is_due_for_recall(now)) { _ = @act(:recall, now) }
+  @look_ahead(now)
 }
+
+fn App.look_ahead(edit self, now: Moment) { @waits = forecast.waits(@day, now) }
 
 pub fn App.ask(edit self, take question: Prompt) {
   @prompt = question
@@ -88,12 +94,13 @@ fn App.refuse(edit self, reason: Str) { @notice = :refused(reason) }
 
 // Returns false if the board refused.
 fn App.act(edit self, action: Action, now: Moment) -> Bool {
-  @board.apply(action, now) catch refusal {
+  @day.apply(action, now) catch refusal {
     @refuse(refusal.message)
     return false
   }
 
-  @notice = :done(describe(action, @board))
+  @notice = :done(describe(action, @day.board))
+  @look_ahead(now)
   true
 }
 

@@ -8,6 +8,7 @@ import terminal
 import extra/term_ui as ui
 import ./app { App }
 import ./board { Board }
+import ./day { Day }
 import ./ticket { Step }
 import ./view
 
@@ -50,7 +51,7 @@ fn run_on_screen(edit app: App) -> ui.Ending {
 
 fn main() -> u8 {
   options = cli.read<Options>("now-serving") catch e { return cli.report(e) }
-  var app = App.new(Board.new(options.counters(), options.overtakes))
+  var app = App.new(Day.new(Board.new(options.counters(), options.overtakes)), Clock.now())
   ending = run_on_screen(edit app) catch e {
     return io.report(1, "now-serving: can't use the terminal: {e}")
   }

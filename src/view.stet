@@ -3,6 +3,7 @@ import extra/term_ui as ui
 import extra/tui { Style }
 import ./app { App }
 import ./board { Board }
+import ./forecast { Wait }
 import ./keys
 import ./prompt { NumberCommand }
 import ./ticket { Step, Ticket, TicketId }
@@ -13,8 +14,8 @@ pub fn show(edit app: App, now: Moment) {
   if ui.every("tick", 1s) { app.tick(now) }
 
   ui.label(" BIRTH REGISTRY · NOW SERVING", style: Style { bold: true })
-  counters(app.board)
-  ui.row(height: :fill, () => for step in Step.all { queue(app.board, step) })
+  counters(app.day.board)
+  ui.row(height: :fill, () => for step in Step.all { queue(app, step) })
   status_line(app)
   help_lines(app)
 }
@@ -39,27 +40,37 @@ fn counters(board: Board) {
   )
 }
 
-fn queue(board: Board, step: Step) {
+fn queue(app: App, step: Step) {
   ui.panel(
     step.title,
     width: :fill,
-    () => for id, ticket in board.tickets {
+    () => for id, ticket in app.day.board.tickets {
       if ticket.step == step and ticket.status is :waiting | :missed(_) | :held {
-        queue_row(id, ticket)
+        queue_row(id, ticket, app.waits[id])
       }
     },
   )
 }
 
-fn queue_row(id: TicketId, ticket: Ticket) {
+fn queue_row(id: TicketId, ticket: Ticket, wait: Wait?) {
   number = "{id + 1}".pad_start(3)
   ui.row(padding: (1, 0), () => {
     ui.label(number, style: Style { bold: true })
-    if ticket.kind is :appointment { ui.label(" appt") }
+    if ticket.status is :missed(_) {
+      ui.label(" missed")
+    } else if ticket.kind is :appointment {
+      ui.label(" appt")
+    }
+
     ui.spacer()
-    if ticket.status is :held { ui.label("place held") }
-    if ticket.status is :missed(_) { ui.label("missed") }
+    ui.label(wait_text(ticket, wait))
   })
+}
+
+fn wait_text(ticket: Ticket, wait: Wait?) -> Text {
+  if ticket.status is :held { return "place held" }
+  range = wait else return "paused"
+  "{range.min_minutes}-{range.max_minutes} min"
 }
 
 fn status_line(app: App) {
@@ -76,7 +87,7 @@ fn help_lines(app: App) {
       about_numbers = NumberCommand.all.map(command => "{command.key} {command.help}").join(" · ")
       ui.column(style: Style { dim: true }, () => {
         ui.label(
-          " 1-{app.board.counters.size} counter finished · w walk-in · a appointment · c close or open a counter"
+          " 1-{app.day.board.counters.size} counter finished · w walk-in · a appointment · c close or open a counter"
         )
         ui.label(" {about_numbers} · q quit")
       })

@@ -1,5 +1,7 @@
 // A Session runs the view with no terminal.
+import ./day { Day }
 
+const opening = Moment.epoch() + 9h
 const escape = "\x1b"
 
 // A registry with one counter for each step.
@@ -7,9 +9,9 @@ type Room { app: App, session: ui.Session, now: Moment }
 
 fn Room.new() -> Room {
   Room {
-    app: App.new(Board.new(Step.all, 2)),
+    app: App.new(Day.new(Board.new(Step.all, 2)), opening),
     session: ui.Session.new((80, 24)),
-    now: Moment.epoch() + 9h,
+    now: opening,
   }
 }
 
@@ -76,7 +78,7 @@ test "a missed number is recalled with no key pressed" {
   var room = Room.new()
   expect room.press("wm1\r").contains("Number 1 missed its call")
   _ = room.wait(2m)
-  expect room.app.board.tickets[0].status == :called(0)
+  expect room.app.day.board.tickets[0].status == :called(0)
 }
 
 test "c and a counter's key close it and open it" {
@@ -95,7 +97,7 @@ test "a key that's pressed twice or held down doesn't send the next family on" {
     _ = room.press("1")
   }
 
-  expect room.app.board.tickets.map(ticket => ticket.step) == [:clerk, :documents]
+  expect room.app.day.board.tickets.map(ticket => ticket.step) == [:clerk, :documents]
   _ = room.wait(1s)
   expect room.press("1").contains("Counter 1 has finished.")
 }
@@ -107,7 +109,7 @@ test "several counters can finish at the same moment" {
     _ = room.press(typed)
   }
 
-  expect room.app.board.tickets[..3].map(ticket => ticket.status)
+  expect room.app.day.board.tickets[..3].map(ticket => ticket.status)
     == [:registered, :called(2), :called(1)]
 }
 
@@ -116,4 +118,11 @@ test "a counter can finish after the clock is set back" {
   _ = room.press("w")
   room.now -= 1h
   expect room.press("1").contains("Counter 1 has finished.")
+}
+
+test "each number has a range, which counts down" {
+  var room = Room.new()
+  expect room.press("ww").contains("2 2-6 min")
+  expect room.wait(1m).contains("2 1-5 min")
+  expect room.press("c1").contains("2 paused")
 }

@@ -1,0 +1,84 @@
+// Estimates waits by playing out the rest of the day on a copy of the board, so that they follow
+// the same rules as the real calls. It supposes that nobody else arrives, and that held places stay
+// held.
+import ./board { Action, Board }
+import ./day { Day }
+import ./service_times { Pace, ServiceTimes }
+import ./ticket { recall_delay }
+
+// The time until a number's next call.
+pub data Wait { min_minutes: Int, max_minutes: Int }
+
+// Returns a wait for each ticket, or none if it isn't due to be called.
+pub fn waits(day: Day, now: Moment) -> List<Wait?> {
+  quick = rehearse(day, :quick, now)
+  slow = rehearse(day, :slow, now)
+  List.filled_by(day.board.tickets.size, id => {
+    some(wait_between((try quick.next_calls[id]) - now, (try slow.next_calls[id]) - now))
+  })
+}
+
+// The slower pace may give the earlier call, as when a recalled number slips into a gap.
+fn wait_between(one: Duration, other: Duration) -> Wait {
+  min_minutes = min(one, other) / 1m
+  Wait { min_minutes, max_minutes: max(max(one, other).round_up(1m) / 1m, min_minutes + 1) }
+}
+
+// However long a family has been at its counter, this share of a service is still expected.
+table min_percent_left(pace: Pace) -> Int {
+  :quick => 0
+  :usual => 25
+  :slow  => 50
+}
+
+data Due { time: Moment, action: Action }
+
+type Rehearsal {
+  board: Board,
+  service_times: ServiceTimes,
+  pace: Pace,
+  agenda: List<Due> = [],
+  next_calls: List<Moment?>,
+}
+
+fn rehearse(day: Day, pace: Pace, now: Moment) -> Rehearsal {
+  var rehearsal = Rehearsal {
+    board: day.board,
+    service_times: day.service_times,
+    pace,
+    next_calls: List.filled(day.board.tickets.size, none),
+  }
+
+  rehearsal.plan_work_in_hand(now)
+  while rehearsal.agenda.find_min_by(due => due.time) is some(first) {
+    rehearsal.play(rehearsal.agenda.remove(first))
+  }
+
+  rehearsal
+}
+
+fn Rehearsal.plan_work_in_hand(edit self, now: Moment) {
+  for id, counter in @board.counters {
+    call = counter.call else continue
+    whole = @service_times.expected(counter.step, @pace)
+    left = max(whole - max(now - call.since, 0s), whole * min_percent_left(@pace) / 100)
+    @agenda.push(Due { time: now + left, action: :finish(id) })
+  }
+
+  for ticket in @board.tickets {
+    :missed(since) = ticket.status else continue
+    time = if ticket.is_due_for_recall(now) { now } else { since + recall_delay }
+    @agenda.push(Due { time, action: :recall })
+  }
+}
+
+fn Rehearsal.play(edit self, due: Due) {
+  @board.apply(due.action, due.time) catch _ { panic("only busy counters are due to finish") }
+  for id, counter in @board.counters {
+    call = counter.call else continue
+    if @agenda.any(other => other.action == :finish(id)) { continue }
+    if @next_calls[call.ticket] is none { @next_calls[call.ticket] = due.time }
+    time = due.time + @service_times.expected(counter.step, @pace)
+    @agenda.push(Due { time, action: :finish(id) })
+  }
+}

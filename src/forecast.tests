@@ -1,0 +1,89 @@
+import random
+import ./ticket { Step }
+
+const opening = Moment.epoch() + 9h
+const walk_in = Action.issue(:walk_in)
+
+// There's one counter for each step, and a document check is expected to take 2 to 6 minutes.
+fn day_after(actions: [Action]) -> Day {
+  var day = Day.new(Board.new(Step.all, 2))
+  for action in actions { day.apply(action, opening) }
+  day
+}
+
+fn ranges(day: Day, now: Moment = opening) -> List<(Int, Int)?> {
+  waits(day, now).map(wait => wait.map(range => (range.min_minutes, range.max_minutes)))
+}
+
+test "each number waits for those ahead of it, appointments included" {
+  expect ranges(day_after([walk_in, walk_in, walk_in]))[1..] == [(2, 6), (4, 12)]
+  expect ranges(day_after([walk_in, walk_in, :issue(:appointment)]))[1..] == [(4, 12), (2, 6)]
+}
+
+test "a wait shrinks as time passes, but not to nothing" {
+  day = day_after([walk_in, walk_in])
+  expect ranges(day, opening + 1m)[1] == (1, 5)
+  expect ranges(day, opening + 1h)[1] == (0, 3)
+  expect ranges(day, opening - 1h)[1] == (2, 6)
+}
+
+test "a slow service lengthens the waits, but a call that ends in a hold doesn't" {
+  var served = day_after([walk_in, walk_in, walk_in]), held = copy served
+  served.apply(:finish(0), opening + 15m)
+  held.apply(:hold(0), opening + 15m)
+  expect ranges(served, opening + 15m)[2] == (2, 15)
+  expect ranges(held, opening + 15m)[2] == (2, 6)
+}
+
+test "a missed number's wait allows for its recall" {
+  expect ranges(day_after([walk_in, :miss(0)])) == [(2, 3)]
+}
+
+test "there's no range for a held place, or at a step whose counters are closed" {
+  expect ranges(day_after([walk_in, :hold(0)])) == [none]
+  expect ranges(day_after([:open_or_close(0), walk_in])) == [none]
+}
+
+// Most services are near the step's mean, and a few take much longer.
+fn random_service(edit rng: random.Rng, step: Step) -> Duration {
+  mean = [5m, 10m, 3m][Int(step)]
+  mean * (if rng.chance(0.1) { rng.between(130, 250) } else { rng.between(50, 130) }) / 100
+}
+
+test "in a busy room, most calls come within the range that was shown" {
+  var hits = 0, total = 0, widths = 0s, waited = 0s
+  for seed in 0..10 {
+    var rng = random.new(seed), now = opening
+    var day = Day.new(Board.new([:documents, :documents, :clerk, :clerk, :signing], 2))
+    var ends = Map<Size, Moment>(), promises = List<(Size, Moment, Wait)>()
+    for _ in 0..30 { day.apply(walk_in, now) }
+    loop {
+      for id, counter in day.board.counters {
+        call = counter.call else continue
+        if ends.has(id) { continue }
+        ends[id] = now + random_service(edit rng, counter.step)
+        for (_, shown_at, wait) in promises.filter(promise => promise.0 == call.ticket) {
+          total += 1
+          widths += 1m * (wait.max_minutes - wait.min_minutes)
+          waited += now - shown_at
+          if 1m * wait.min_minutes <= now - shown_at <= 1m * wait.max_minutes { hits += 1 }
+        }
+
+        promises.retain(promise => promise.0 != call.ticket)
+      }
+
+      for id, wait in waits(day, now) {
+        if day.board.tickets[id].status is not :waiting { continue }
+        promises.push((id, now, wait else panic("a waiting number has no range")))
+      }
+
+      first = ends.entry_list().min_by(entry => entry.value) else break
+      now = first.value
+      _ = ends.swap_remove(first.key)
+      day.apply(:finish(first.key), now)
+    }
+  }
+
+  expect hits * 100 >= total * 80
+  expect widths < waited  // Ranges that said nothing would always be right.
+}

@@ -1,0 +1,23 @@
+// Returns the quick, usual and slow times of a clerk who has taken these.
+fn paces_after(times: [Duration]) -> List<Duration> {
+  var recent = ServiceTimes.new()
+  for time in times { recent.add(:clerk, time) }
+  recent.add(:signing, 1h)
+  Pace.all.map(pace => recent.expected(:clerk, pace))
+}
+
+test "the day starts with a guess" { expect paces_after([]) == [5m, 8m, 11m] }
+
+test "only the last ten times count" {
+  expect paces_after([50m] + List.filled(5, 6m) + List.filled(5, 2m)) == [2m, 4m, 6m]
+}
+
+test "one forgotten key doesn't swamp the rest" {
+  expect paces_after(List.filled(9, 5m) + [2h]) == [5m, 6m, 7m]
+}
+
+test "a negative time is ignored" { expect paces_after([-1h]) == paces_after([]) }
+
+test "the paces are in order" (seconds: List<i32>) {
+  expect paces_after(seconds.map(count => 1s * count)).is_sorted()
+}
