@@ -18,3 +18,4 @@
 - A returning family doesn't displace one that has already been called.
 - While a question is open, the digits answer it and free no counter. It stays open after a wrong number.
 - A counter's key is refused within two seconds of its call, and while the key is held down.
+- The door's warning is advice. A number can still be issued, and counters keep calling after closing time.

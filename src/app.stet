@@ -1,6 +1,8 @@
 // The state of the interface, and what the staff can do to it.
+import zone { Zone }
 import ./board { Action, Board, Refusal }
 import ./day { Day }
+import ./door { Advice }
 import ./forecast { Wait }
 import ./prompt { Prompt, parse_number }
 import ./ticket { CounterId, Kind }
@@ -18,13 +20,24 @@ pub type Notice = quiet | done(Text) | refused(Text)
 
 pub type App {
   pub readonly day: Day,
+  pub readonly zone: Zone,
+  pub readonly closing: Moment,
   pub readonly waits: List<Wait?>,
+  pub readonly advice: Advice,
   pub readonly notice: Notice = :quiet,
   pub readonly prompt: Prompt? = none,
   last_press: Press? = none,
 }
 
-pub fn App.new(take day: Day, now: Moment) -> App { App { waits: forecast.waits(day, now), day } }
+pub fn App.new(take day: Day, take zone: Zone, closing: Moment, now: Moment) -> App {
+  App {
+    waits: forecast.waits(day, now),
+    advice: door.advice(day, closing, now),
+    day,
+    zone,
+    closing,
+  }
+}
 
 pub fn App.issue(edit self, kind: Kind, now: Moment) { _ = @act(:issue(kind), now) }
 
@@ -55,7 +68,10 @@ pub fn App.tick(edit self, now: Moment) {
   @look_ahead(now)
 }
 
-fn App.look_ahead(edit self, now: Moment) { @waits = forecast.waits(@day, now) }
+fn App.look_ahead(edit self, now: Moment) {
+  @waits = forecast.waits(@day, now)
+  @advice = door.advice(@day, @closing, now)
+}
 
 pub fn App.ask(edit self, take question: Prompt) {
   @prompt = question

@@ -4,7 +4,7 @@
 import ./board { Action, Board }
 import ./day { Day }
 import ./service_times { Pace, ServiceTimes }
-import ./ticket { recall_delay }
+import ./ticket { Kind, recall_delay }
 
 // The time until a number's next call.
 pub data Wait { min_minutes: Int, max_minutes: Int }
@@ -24,6 +24,13 @@ fn wait_between(one: Duration, other: Duration) -> Wait {
   Wait { min_minutes, max_minutes: max(max(one, other).round_up(1m) / 1m, min_minutes + 1) }
 }
 
+// When a family that came in now would finish, or none if some step has no open counter.
+pub fn newcomer_finish(day: Day, kind: Kind, now: Moment) -> Moment? {
+  var supposed = copy day
+  supposed.apply(:issue(kind), now) catch _ { panic("a number can always be issued") }
+  rehearse(supposed, :usual, now).last_number_finish
+}
+
 // However long a family has been at its counter, this share of a service is still expected.
 table min_percent_left(pace: Pace) -> Int {
   :quick => 0
@@ -39,6 +46,7 @@ type Rehearsal {
   pace: Pace,
   agenda: List<Due> = [],
   next_calls: List<Moment?>,
+  last_number_finish: Moment? = none,
 }
 
 fn rehearse(day: Day, pace: Pace, now: Moment) -> Rehearsal {
@@ -74,6 +82,10 @@ fn Rehearsal.plan_work_in_hand(edit self, now: Moment) {
 
 fn Rehearsal.play(edit self, due: Due) {
   @board.apply(due.action, due.time) catch _ { panic("only busy counters are due to finish") }
+  if @last_number_finish is none and @board.tickets.last()?.status is some(:registered) {
+    @last_number_finish = due.time
+  }
+
   for id, counter in @board.counters {
     call = counter.call else continue
     if @agenda.any(other => other.action == :finish(id)) { continue }

@@ -4,7 +4,10 @@
 import cli
 import io
 import screen_io { ScreenIo }
+import system
 import terminal
+import time { TimeOfDay }
+import zone { LocalTime, Zone }
 import extra/term_ui as ui
 import ./app { App }
 import ./board { Board }
@@ -15,12 +18,13 @@ import ./view
 // Calls families through a birth registry's counters.
 data Options {
   documents: CounterCount = 2,  // counters that check documents
-  clerks: CounterCount = 2,     // clerks' counters
-  officers: CounterCount = 1,   // signing officers' counters
-  overtakes: Size = 2,          // how often appointments may overtake one walk-in
+  clerks: CounterCount = 2,  // clerks' counters
+  officers: CounterCount = 1,  // signing officers' counters
+  overtakes: Size = 2,  // how often appointments may overtake one walk-in
+  closes: TimeOfDay = TimeOfDay { hour: 16, minute: 0, second: 0, ms: 0 },  // the closing time
 } where documents + clerks + officers <= 9, "the keys 1 to 9 allow nine counters in all"
 
-Options is cli.Cli
+Options is cli.Cli { closes as "--closes HH:MM" }
 
 type CounterCount = Int where 1 <= it <= 7
 
@@ -49,9 +53,19 @@ fn run_on_screen(edit app: App) -> ui.Ending {
   ending
 }
 
+// If a change of the clocks leaves a choice, this takes the later time.
+fn moment_of(local: Zone, wall: LocalTime) -> Moment {
+  match local.to_moment(wall) {
+    :unique(moment) | :ambiguous(_, moment) | :skipped(_, moment) => moment
+  }
+}
+
 fn main() -> u8 {
   options = cli.read<Options>("now-serving") catch e { return cli.report(e) }
-  var app = App.new(Day.new(Board.new(options.counters(), options.overtakes)), Clock.now())
+  local = zone.local(system.time_zone()) catch e { return io.report(2, "now-serving: {e}") }
+  now = Clock.now()
+  closing = moment_of(local, LocalTime { date: local.to_local(now).date, time: options.closes })
+  var app = App.new(Day.new(Board.new(options.counters(), options.overtakes)), local, closing, now)
   ending = run_on_screen(edit app) catch e {
     return io.report(1, "now-serving: can't use the terminal: {e}")
   }

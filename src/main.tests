@@ -1,9 +1,10 @@
 // These tests run the real main on a fake terminal. Time is simulated, so waiting takes no time.
 import sockets { FakeSignals }
-import system { FakeEnv, FakeLog, FakeStdin, FakeStdout }
+import system { FakeDisk, FakeEnv, FakeLog, FakeStdin, FakeStdout }
 import unix { FakeTerminal }
 
 with Env = FakeEnv.new(),
+  Fs, Disk, FileInfo, FileControl = FakeDisk.new(),
   Log = FakeLog.new(),
   Signals = FakeSignals.new(),
   Stdin = FakeStdin { input: [], stays_open: true },
@@ -47,4 +48,12 @@ test "the options set the counters" {
 test "a step with no counter, a tenth counter and a negative limit are refused" {
   Env.arguments = [each("--officers=0", "--clerks=7", "--overtakes=-1")]
   expect main() == 2
+}
+
+test "the closing time is local" {
+  run_as_written()
+  Env.vars["TZ"] = "IST-5:30"
+  Env.arguments = ["--closes", "17:45"]
+  Stdin.after(1s, "qy")
+  expect main() == 0 and Stdout.out.contains("closes at 17:45")
 }

@@ -1,6 +1,6 @@
 // What the screen shows: the counters, a queue for each step, and a few lines for the staff.
 import extra/term_ui as ui
-import extra/tui { Style }
+import extra/tui { Color, Style }
 import ./app { App }
 import ./board { Board }
 import ./forecast { Wait }
@@ -13,12 +13,23 @@ pub fn show(edit app: App, now: Moment) {
   keys.listen(edit app, now)
   if ui.every("tick", 1s) { app.tick(now) }
 
-  ui.label(" BIRTH REGISTRY · NOW SERVING", style: Style { bold: true })
+  heading(app, now)
   counters(app.day.board)
   ui.row(height: :fill, () => for step in Step.all { queue(app, step) })
+  door_line(app)
   status_line(app)
   help_lines(app)
 }
+
+fn heading(app: App, now: Moment) {
+  ui.row(padding: (1, 0), style: Style { reverse: true, bold: true }, () => {
+    ui.label("BIRTH REGISTRY · NOW SERVING")
+    ui.spacer()
+    ui.label("{clock(app, now)} · closes at {clock(app, app.closing)}")
+  })
+}
+
+fn clock(app: App, time: Moment) -> Text { app.zone.format("%H:%M", time) }
 
 fn counters(board: Board) {
   ui.row(
@@ -71,6 +82,28 @@ fn wait_text(ticket: Ticket, wait: Wait?) -> Text {
   if ticket.status is :held { return "place held" }
   range = wait else return "paused"
   "{range.min_minutes}-{range.max_minutes} min"
+}
+
+fn door_line(app: App) {
+  (color, message): (Color, Text) = match app.advice {
+    :in_time(finish) => (:green, "A newcomer should finish {roughly(app, finish)}.")
+    :appointments_only(finish) => (
+      :yellow,
+      "APPOINTMENTS ONLY. A walk-in probably won't finish today ({roughly(app, finish)}).",
+    )
+    :too_late(finish) =>
+      (:red, "TOO LATE. A newcomer probably won't finish today ({roughly(app, finish)}).")
+    :unstaffed => (:yellow, "A step has no open counter. A newcomer may not finish today.")
+    :closed => (:red, "CLOSED. A newcomer probably won't finish today.")
+  }
+
+  is_warning = app.advice is not :in_time(_)
+  ui.label(" Door: {message}", style: Style { color, bold: is_warning, reverse: is_warning })
+}
+
+fn roughly(app: App, time: Moment) -> Text {
+  is_today = app.zone.to_local(time).date == app.zone.to_local(app.closing).date
+  if is_today { "about {clock(app, time)}" } else { "tomorrow" }
 }
 
 fn status_line(app: App) {

@@ -1,4 +1,5 @@
 // A Session runs the view with no terminal.
+import zone { Zone }
 import ./day { Day }
 
 const opening = Moment.epoch() + 9h
@@ -9,7 +10,7 @@ type Room { app: App, session: ui.Session, now: Moment }
 
 fn Room.new() -> Room {
   Room {
-    app: App.new(Day.new(Board.new(Step.all, 2)), opening),
+    app: App.new(Day.new(Board.new(Step.all, 2)), Zone.new_utc(), opening + 7h, opening),
     session: ui.Session.new((80, 24)),
     now: opening,
   }
@@ -125,4 +126,17 @@ test "each number has a range, which counts down" {
   expect room.press("ww").contains("2 2-6 min")
   expect room.wait(1m).contains("2 1-5 min")
   expect room.press("c1").contains("2 paused")
+}
+
+test "the door attendant is warned as closing time nears, and can still issue a number" {
+  var room = Room.new()
+  expect room.press("").contains("Door: A newcomer should finish about 09:15.")
+  expect room.wait(6h + 50m).contains("A newcomer probably won't finish today (about 16:05).")
+  expect room.wait(10m).contains("CLOSED")
+  expect room.press("w").contains("Number 1 is issued")
+}
+
+test "a long queue warns off walk-ins first" {
+  expect screen_after("w".repeat(60))
+    .contains("A walk-in probably won't finish today (about 17:15).")
 }

@@ -1,0 +1,31 @@
+import ./board { Board }
+import ./ticket { Step }
+
+const noon = Moment.epoch() + 12h
+
+// There's one counter for each step, and they're expected to take 4, 8 and 3 minutes.
+fn day_with(walk_ins: Size) -> Day {
+  var day = Day.new(Board.new(Step.all, 2))
+  for _ in 0..walk_ins { day.apply(:issue(:walk_in), noon) }
+  day
+}
+
+test "in an empty room, a newcomer needs just the time for its three steps" {
+  expect advice(day_with(0), noon + 15m, noon) == :in_time(noon + 15m)
+  expect advice(day_with(0), noon + 14m, noon) == :too_late(noon + 15m)
+  expect advice(day_with(0), noon, noon) == :closed
+}
+
+test "behind a queue, an appointment may finish where a walk-in won't" {
+  // The clerk is the bottleneck, and has eleven families to see.
+  finish = noon + 4m + 8m * 11 + 3m
+  expect advice(day_with(10), noon + 2h, noon) == :in_time(finish)
+  expect advice(day_with(10), noon + 1h, noon) == :appointments_only(finish)
+  expect advice(day_with(10), noon + 20m, noon) == :too_late(finish)
+}
+
+test "nobody is told that they'll finish while a step has no open counter" {
+  var day = day_with(2)
+  day.apply(:open_or_close(each(0, 1, 2)), noon)
+  expect advice(day, noon + 4h, noon) == :unstaffed
+}
