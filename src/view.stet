@@ -2,23 +2,24 @@
 import extra/term_ui as ui
 import extra/tui { Color, Style }
 import ./app { App }
-import ./board { Board }
-import ./forecast { Wait }
+import ./counter_view
 import ./keys
 import ./prompt { NumberCommand }
-import ./ticket { Step, Ticket, TicketId }
+import ./queue_view
 
 // This runs again after every key or timer, so the state only changes inside a handler.
 pub fn show(edit app: App, now: Moment) {
   keys.listen(edit app, now)
   if ui.every("tick", 1s) { app.tick(now) }
 
-  heading(app, now)
-  counters(app.day.board)
-  ui.row(height: :fill, () => for step in Step.all { queue(app, step) })
-  door_line(app)
-  status_line(app)
-  help_lines(app)
+  ui.with_size((columns, rows) => {
+    heading(app, now)
+    counter_view.show(app.day.board, columns, rows, now)
+    queue_view.show(app.day.board.tickets, app.waits)
+    door_line(app)
+    status_line(app)
+    help_lines(app)
+  })
 }
 
 fn heading(app: App, now: Moment) {
@@ -30,59 +31,6 @@ fn heading(app: App, now: Moment) {
 }
 
 fn clock(app: App, time: Moment) -> Text { app.zone.format("%H:%M", time) }
-
-fn counters(board: Board) {
-  ui.row(
-    () => for id, counter in board.counters {
-      ui.panel("Counter {id + 1}", width: :fill, () => {
-        ui.label(
-          if counter.call is some(call) {
-            "{call.ticket + 1}"
-          } else if counter.is_open {
-            "free"
-          } else {
-            "closed"
-          },
-          align: :center,
-        )
-        ui.label(counter.step.title, align: :center)
-      })
-    }
-  )
-}
-
-fn queue(app: App, step: Step) {
-  ui.panel(
-    step.title,
-    width: :fill,
-    () => for id, ticket in app.day.board.tickets {
-      if ticket.step == step and ticket.status is :waiting | :missed(_) | :held {
-        queue_row(id, ticket, app.waits[id])
-      }
-    },
-  )
-}
-
-fn queue_row(id: TicketId, ticket: Ticket, wait: Wait?) {
-  number = "{id + 1}".pad_start(3)
-  ui.row(padding: (1, 0), () => {
-    ui.label(number, style: Style { bold: true })
-    if ticket.status is :missed(_) {
-      ui.label(" missed")
-    } else if ticket.kind is :appointment {
-      ui.label(" appt")
-    }
-
-    ui.spacer()
-    ui.label(wait_text(ticket, wait))
-  })
-}
-
-fn wait_text(ticket: Ticket, wait: Wait?) -> Text {
-  if ticket.status is :held { return "place held" }
-  range = wait else return "paused"
-  "{range.min_minutes}-{range.max_minutes} min"
-}
 
 fn door_line(app: App) {
   (color, message): (Color, Text) = match app.advice {
@@ -117,11 +65,10 @@ fn status_line(app: App) {
 fn help_lines(app: App) {
   match app.prompt {
     none => {
+      last = app.day.board.counters.size
       about_numbers = NumberCommand.all.map(command => "{command.key} {command.help}").join(" · ")
       ui.column(style: Style { dim: true }, () => {
-        ui.label(
-          " 1-{app.day.board.counters.size} counter finished · w walk-in · a appointment · c close or open a counter"
-        )
+        ui.label(" 1-{last} counter finished · w walk-in · a appointment · c close/open counter")
         ui.label(" {about_numbers} · q quit")
       })
     }

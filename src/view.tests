@@ -1,6 +1,8 @@
 // A Session runs the view with no terminal.
 import zone { Zone }
+import ./board { Board }
 import ./day { Day }
+import ./ticket { Step }
 
 const opening = Moment.epoch() + 9h
 const escape = "\x1b"
@@ -139,4 +141,24 @@ test "the door attendant is warned as closing time nears, and can still issue a 
 test "a long queue warns off walk-ins first" {
   expect screen_after("w".repeat(60))
     .contains("A walk-in probably won't finish today (about 17:15).")
+}
+
+test "a call is in large digits, or in plain ones on a small screen" {
+  var room = Room.new()
+  expect room.press("w").contains("██████")
+  room.session.resize((80, 14))
+  expect room.press("").contains("│ 1 ││ free │")
+}
+
+test "a long queue turns its pages until every number has been shown" {
+  var room = Room.new()
+  var seen = room.press("w".repeat(30))
+  for _ in 0..3 { seen.add(room.wait(5s)) }
+  for number in 2..=30 { expect seen.contains("│ {number} ") }
+}
+
+test "a screen of any size can be drawn" (columns: u8, rows: u8) {
+  var room = Room.new()
+  room.session.resize((Int(columns), Int(rows)))
+  _ = room.press("wwawm1\rh3\r")
 }
