@@ -19,3 +19,6 @@
 - While a question is open, the digits answer it and free no counter. It stays open after a wrong number.
 - A counter's key is refused within two seconds of its call, and while the key is held down.
 - The door's warning is advice. A number can still be issued, and counters keep calling after closing time.
+- A range is the time until the number's next call. Its ends use the means of the quicker and the slower half of each step's last ten services, and the door's warning uses the mean of all ten. The longest counts as no more than three times the second longest.
+- The day starts with guesses of 2 to 6 minutes for documents, 5 to 11 for a clerk and 2 to 4 for signing.
+- Estimates suppose that nobody else arrives, that held places stay held and that closed counters stay closed. A number whose step has no open counter shows "paused".

@@ -4,7 +4,7 @@ import ./ticket { Step }
 const remembered_count = 10
 
 // A key that's forgotten over lunch would look like an hour's service, so a time counts as no more
-// than this many times the median.
+// than this many times the second longest.
 const outlier_factor = 3
 
 // The day starts with these times, and forgets them as real ones come in.
@@ -44,6 +44,6 @@ pub fn ServiceTimes.expected(self, step: Step, pace: Pace) -> Duration {
   }
 
   var total = 0s
-  for time in chosen { total += min(time, times[half] * outlier_factor) }
+  for time in chosen { total += min(time, times[times.size - 2] * outlier_factor) }
   total / chosen.size
 }

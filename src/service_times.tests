@@ -16,6 +16,10 @@ test "one forgotten key doesn't swamp the rest" {
   expect paces_after(List.filled(9, 5m) + [2h]) == [5m, 6m, 7m]
 }
 
+test "long services still count when most are short" {
+  expect paces_after(List.filled(6, 1m) + List.filled(4, 11m)) == [1m, 5m, 9m]
+}
+
 test "a negative time is ignored" { expect paces_after([-1h]) == paces_after([]) }
 
 test "the paces are in order" (seconds: List<i32>) {
