@@ -106,6 +106,21 @@ pub fn App.open_or_close(edit self, counter: CounterId, now: Moment) {
   if @act(:open_or_close(counter), now) { @prompt = none }
 }
 
+pub fn App.ask_to_undo(edit self) {
+  event = @day.event_to_undo()
+    else return @refuse("There's nothing to undo. To cancel a number, press x.")
+  @ask(:undo("{@clock(event.time)} {describe(event.action, @day.board)}"))
+}
+
+pub fn App.undo(edit self, now: Moment) {
+  @day.undo()
+  @prompt = none
+  @notice = :done("That's undone. Check which number each counter has.")
+  @look_ahead(now)
+}
+
+pub fn App.clock(self, time: Moment) -> Text { @zone.format("%H:%M", time) }
+
 fn App.refuse(edit self, reason: Str) { @notice = :refused(reason) }
 
 // Returns false if the board refused.

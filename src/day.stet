@@ -1,16 +1,50 @@
-// One day's work: the board, and what has been learned from running it.
+// One day's work: the board, the events that led to it, and the service times that they show.
 import ./board { Action, Board }
 import ./service_times { ServiceTimes }
+import ./ticket { Step }
 
-pub type Day { pub readonly board: Board, pub readonly service_times: ServiceTimes }
+// `counters` has the step that each counter serves.
+pub data Setup { counters: List<Step>, max_overtakes: Size }
+pub data Event { time: Moment, action: Action }
 
-pub fn Day.new(take board: Board) -> Day { Day { board, service_times: ServiceTimes.new() } }
+pub type Day {
+  pub readonly setup: Setup,
+  pub readonly events: List<Event> = [],
+  pub readonly board: Board,
+  pub readonly service_times: ServiceTimes,
+}
+
+pub fn Day.new(take setup: Setup) -> Day {
+  board = Board.new(setup.counters, setup.max_overtakes)
+  Day { setup, board, service_times: ServiceTimes.new() }
+}
+
+pub fn Day.replay(setup: Setup, events: [Event]) -> Day {
+  var day = Day.new(setup)
+  for event in events { day.apply(event.action, event.time) }
+  day
+}
 
 // Only a finished step is timed, since a miss or a hold says nothing of how long the work takes.
 pub fn Day.apply(edit self, action: Action, now: Moment) {
   finishing = if action is :finish(id) { @board.counters.get(id) } else { none }
   @board.apply(action, now)
+  @events.push(Event { time: now, action })
   if finishing is some(counter) and counter.call is some(call) {
     @service_times.add(counter.step, now - call.since)
+  }
+}
+
+// An issued number is in a family's hand, so taking it back could give it to two families. A recall
+// isn't the staff's doing, and would only happen again.
+fn Event.can_be_undone(self) -> Bool { not (@action is :issue(_) | :recall) }
+
+pub fn Day.event_to_undo(self) -> Event? { @events.last_where(event => event.can_be_undone()) }
+
+// Plays the day again without that event, so the board's rules hold afterward too.
+pub fn Day.undo(edit self) {
+  at = @events.find_last_where(event => event.can_be_undone()) else return
+  self = Day.replay(@setup, @events[..at] + @events[at + 1..]) catch _ {
+    panic("only issues and recalls follow it, and those are never refused")
   }
 }

@@ -1,11 +1,11 @@
-import ./board { Board }
+import ./day { Setup }
 import ./ticket { Step }
 
 const noon = Moment.epoch() + 12h
 
 // There's one counter for each step, and they're expected to take 4, 8 and 3 minutes.
 fn day_with(walk_ins: Size) -> Day {
-  var day = Day.new(Board.new(Step.all, 2))
+  var day = Day.new(Setup { counters: Step.all, max_overtakes: 2 })
   for _ in 0..walk_ins { day.apply(:issue(:walk_in), noon) }
   day
 }

@@ -1,8 +1,8 @@
 // Estimates waits by playing out the rest of the day on a copy of the board, so that they follow
 // the same rules as the real calls. It supposes that nobody else arrives, and that held places stay
 // held.
-import ./board { Action, Board }
-import ./day { Day }
+import ./board { Board }
+import ./day { Day, Event }
 import ./service_times { Pace, ServiceTimes }
 import ./ticket { Kind, recall_delay }
 
@@ -38,13 +38,11 @@ table min_percent_left(pace: Pace) -> Int {
   :slow  => 50
 }
 
-data Due { time: Moment, action: Action }
-
 type Rehearsal {
   board: Board,
   service_times: ServiceTimes,
   pace: Pace,
-  agenda: List<Due> = [],
+  agenda: List<Event> = [],
   next_calls: List<Moment?>,
   last_number_finish: Moment? = none,
 }
@@ -70,17 +68,17 @@ fn Rehearsal.plan_work_in_hand(edit self, now: Moment) {
     call = counter.call else continue
     whole = @service_times.expected(counter.step, @pace)
     left = max(whole - max(now - call.since, 0s), whole * min_percent_left(@pace) / 100)
-    @agenda.push(Due { time: now + left, action: :finish(id) })
+    @agenda.push(Event { time: now + left, action: :finish(id) })
   }
 
   for ticket in @board.tickets {
     :missed(since) = ticket.status else continue
     time = if ticket.is_due_for_recall(now) { now } else { since + recall_delay }
-    @agenda.push(Due { time, action: :recall })
+    @agenda.push(Event { time, action: :recall })
   }
 }
 
-fn Rehearsal.play(edit self, due: Due) {
+fn Rehearsal.play(edit self, due: Event) {
   @board.apply(due.action, due.time) catch _ { panic("only busy counters are due to finish") }
   if @last_number_finish is none and @board.tickets.last()?.status is some(:registered) {
     @last_number_finish = due.time
@@ -91,6 +89,6 @@ fn Rehearsal.play(edit self, due: Due) {
     if @agenda.any(other => other.action == :finish(id)) { continue }
     if @next_calls[call.ticket] is none { @next_calls[call.ticket] = due.time }
     time = due.time + @service_times.expected(counter.step, @pace)
-    @agenda.push(Due { time, action: :finish(id) })
+    @agenda.push(Event { time, action: :finish(id) })
   }
 }

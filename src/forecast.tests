@@ -1,4 +1,6 @@
 import random
+import ./board { Action }
+import ./day { Setup }
 import ./ticket { Step }
 
 const opening = Moment.epoch() + 9h
@@ -6,7 +8,7 @@ const walk_in = Action.issue(:walk_in)
 
 // There's one counter for each step, and a document check is expected to take 2 to 6 minutes.
 fn day_after(actions: [Action]) -> Day {
-  var day = Day.new(Board.new(Step.all, 2))
+  var day = Day.new(Setup { counters: Step.all, max_overtakes: 2 })
   for action in actions { day.apply(action, opening) }
   day
 }
@@ -54,7 +56,11 @@ test "in a busy room, most calls come within the range that was shown" {
   var hits = 0, total = 0, widths = 0s, waited = 0s
   for seed in 0..10 {
     var rng = random.new(seed), now = opening
-    var day = Day.new(Board.new([:documents, :documents, :clerk, :clerk, :signing], 2))
+    var day = Day.new(Setup {
+      counters: [:documents, :documents, :clerk, :clerk, :signing],
+      max_overtakes: 2,
+    })
+
     var ends = Map<Size, Moment>(), promises = List<(Size, Moment, Wait)>()
     for _ in 0..30 { day.apply(walk_in, now) }
     loop {

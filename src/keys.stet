@@ -9,6 +9,7 @@ pub fn listen(edit app: App, now: Moment) {
     none => listen_for_command(edit app, now)
     some(:number(_, _)) => listen_for_number(edit app, now)
     some(:counter_to_switch) => if pressed_counter() is some(id) { app.open_or_close(id, now) }
+    some(:undo(_)) => if ui.is_pressed(:char('y')) { app.undo(now) }
     some(:quit) => if ui.is_pressed(:char('y')) { ui.quit() }
   }
 
@@ -20,6 +21,7 @@ fn listen_for_command(edit app: App, now: Moment) {
   if ui.is_pressed(:char('w')) { app.issue(:walk_in, now) }
   if ui.is_pressed(:char('a')) { app.issue(:appointment, now) }
   if ui.is_pressed(:char('c')) { app.ask(:counter_to_switch) }
+  if ui.is_pressed(:char('u')) { app.ask_to_undo() }
   if ui.is_pressed(:char('q')) { app.ask(:quit) }
   for command in NumberCommand.all {
     if ui.is_pressed(:char(command.key)) { app.ask(:number(command, "")) }

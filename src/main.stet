@@ -10,8 +10,7 @@ import time { TimeOfDay }
 import zone { LocalTime, Zone }
 import extra/term_ui as ui
 import ./app { App }
-import ./board { Board }
-import ./day { Day }
+import ./day { Day, Setup }
 import ./ticket { Step }
 import ./view
 
@@ -65,7 +64,12 @@ fn main() -> u8 {
   local = zone.local(system.time_zone()) catch e { return io.report(2, "now-serving: {e}") }
   now = Clock.now()
   closing = moment_of(local, LocalTime { date: local.to_local(now).date, time: options.closes })
-  var app = App.new(Day.new(Board.new(options.counters(), options.overtakes)), local, closing, now)
+  var app = App.new(
+    Day.new(Setup { counters: options.counters(), max_overtakes: options.overtakes }),
+    local,
+    closing,
+    now,
+  )
   ending = run_on_screen(edit app) catch e {
     return io.report(1, "now-serving: can't use the terminal: {e}")
   }

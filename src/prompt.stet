@@ -2,7 +2,11 @@
 import ./board { Action }
 import ./ticket { TicketId }
 
-pub type Prompt = number(NumberCommand, typed: Text) | counter_to_switch | quit
+pub type Prompt =
+  | number(NumberCommand, typed: Text)
+  | counter_to_switch
+  | undo(description: Text)
+  | quit
 
 // The commands that are followed by a family's number and Enter.
 pub table NumberCommand | key: Char | help: Str    | question: Str {

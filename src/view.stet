@@ -26,11 +26,9 @@ fn heading(app: App, now: Moment) {
   ui.row(padding: (1, 0), style: Style { reverse: true, bold: true }, () => {
     ui.label("BIRTH REGISTRY · NOW SERVING")
     ui.spacer()
-    ui.label("{clock(app, now)} · closes at {clock(app, app.closing)}")
+    ui.label("{app.clock(now)} · closes at {app.clock(app.closing)}")
   })
 }
-
-fn clock(app: App, time: Moment) -> Text { app.zone.format("%H:%M", time) }
 
 fn door_line(app: App) {
   (color, message): (Color, Text) = match app.advice {
@@ -51,7 +49,7 @@ fn door_line(app: App) {
 
 fn roughly(app: App, time: Moment) -> Text {
   is_today = app.zone.to_local(time).date == app.zone.to_local(app.closing).date
-  if is_today { "about {clock(app, time)}" } else { "tomorrow" }
+  if is_today { "about {app.clock(time)}" } else { "tomorrow" }
 }
 
 fn status_line(app: App) {
@@ -69,12 +67,13 @@ fn help_lines(app: App) {
       about_numbers = NumberCommand.all.map(command => "{command.key} {command.help}").join(" · ")
       ui.column(style: Style { dim: true }, () => {
         ui.label(" 1-{last} counter finished · w walk-in · a appointment · c close/open counter")
-        ui.label(" {about_numbers} · q quit")
+        ui.label(" {about_numbers} · u undo · q quit")
       })
     }
     some(:number(command, typed)) =>
       question("{command.question} {typed}_", "Enter confirms · Esc cancels")
     some(:counter_to_switch) => question("Close or open which counter?", "Esc cancels")
+    some(:undo(description)) => question("Undo this? {description}", "y yes · n no")
     some(:quit) => question("Switch the board off?", "y yes · n no")
   }
 }

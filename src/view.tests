@@ -1,7 +1,6 @@
 // A Session runs the view with no terminal.
 import zone { Zone }
-import ./board { Board }
-import ./day { Day }
+import ./day { Day, Setup }
 import ./ticket { Step }
 
 const opening = Moment.epoch() + 9h
@@ -12,7 +11,12 @@ type Room { app: App, session: ui.Session, now: Moment }
 
 fn Room.new() -> Room {
   Room {
-    app: App.new(Day.new(Board.new(Step.all, 2)), Zone.new_utc(), opening + 7h, opening),
+    app: App.new(
+      Day.new(Setup { counters: Step.all, max_overtakes: 2 }),
+      Zone.new_utc(),
+      opening + 7h,
+      opening,
+    ),
     session: ui.Session.new((80, 24)),
     now: opening,
   }
@@ -162,3 +166,24 @@ test "a screen of any size can be drawn" (columns: u8, rows: u8) {
   room.session.resize((Int(columns), Int(rows)))
   _ = room.press("wwawm1\rh3\r")
 }
+
+test "a wrong counter's key is undone, and a number issued since then is kept" {
+  var room = Room.new()
+  _ = room.press("ww")
+  _ = room.wait(1m)
+  expect room.press("1wu").contains("Undo this? 09:01 Counter 1 has finished.")
+  expect room.press("y").contains("2 1-5 min")
+  expect room.app.day.board.counters.map(counter => counter.call?.ticket) == [0, none, none]
+  expect room.press("w").contains("Number 4 is issued")
+  expect room.press("u").contains("There's nothing to undo.")
+}
+
+test "a miss can be undone after its recall" {
+  var room = Room.new()
+  _ = room.press("wwm1\r")
+  _ = room.wait(2m)
+  _ = room.press("uy")
+  expect room.app.day.board.tickets.map(ticket => ticket.status) == [:called(0), :waiting]
+}
+
+test "nothing is undone without a yes" { expect screen_after("wh1\runy").contains("place held") }
