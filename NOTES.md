@@ -22,3 +22,4 @@
 - A range is the time until the number's next call. Its ends use the means of the quicker and the slower half of each step's last ten services, and the door's warning uses the mean of all ten. The longest counts as no more than three times the second longest.
 - The day starts with guesses of 2 to 6 minutes for documents, 5 to 11 for a clerk and 2 to 4 for signing.
 - Estimates suppose that nobody else arrives, that held places stay held and that closed counters stay closed. A number whose step has no open counter shows "paused".
+- The day changes with the local date. A key that's pressed as it changes is dropped, since it was meant for the old board.

@@ -6,7 +6,7 @@ import io
 import screen_io { ScreenIo }
 import system
 import terminal
-import time { TimeOfDay }
+import time { Date, TimeOfDay }
 import zone { LocalTime, Zone }
 import extra/term_ui as ui
 import ./app { App }
@@ -39,43 +39,64 @@ const time_to_stop = 5s
 // Esc and a quick second key are two keys here, and not Alt.
 const screen_options = ui.Options { uses_mouse: false, uses_alt: false }
 
+type Failure { message: LogLine }
+type Ending = quit | interrupted | new_day
+type State { app: App, is_day_over: Bool = false }
+
+pub fn main() -> u8 {
+  options = cli.read<Options>("now-serving") catch e { return cli.report(e) }
+  local = zone.local(system.time_zone()) catch e { return io.report(2, "now-serving: {e}") }
+  run(options, local) catch failure { io.report(1, "now-serving: {failure.message}") }
+}
+
+fn run(options: Options, local: Zone) -> u8 {
+  loop {
+    match run_day(options, local) {
+      :quit => return 0
+      :interrupted => return 130  // as a shell reports Ctrl-C
+      :new_day => {}
+    }
+  }
+}
+
+fn run_day(options: Options, local: Zone) -> Ending {
+  now = Clock.now()
+  date = local.to_local(now).date
+  closing = moment_of(local, LocalTime { date, time: options.closes })
+  setup = Setup { counters: options.counters(), max_overtakes: options.overtakes }
+  var state = State { app: App.new(Day.new(setup), local, closing, now) }
+  run_on_screen(edit state, date)
+}
+
 // Takes over the terminal, runs the view until it ends, and then puts the terminal back.
-fn run_on_screen(edit app: App) -> ui.Ending {
+fn run_on_screen(edit state: State, date: Date) -> Ending {
   (ending, received) = terminal.full_screen(time_to_stop, screen => with ScreenIo = screen.io() {
-    ui.run(edit app, screen_options, (edit draft, edit provider) => with ui.View = edit provider {
-      view.show(edit draft, Clock.now())
+    ui.run(edit state, screen_options, (edit draft, edit provider) => with ui.View = edit provider {
+      show(edit draft, date)
     })
-  })
+  }) catch e {
+    fail Failure { message: "can't use the terminal: {e}" }
+  }
 
   // If a signal stopped the program, it exits by that signal once main has returned.
   if received is some(signal) { Signals.exit_with_signal(signal) }
-  ending
+  if received is not none or ending is :interrupted { return :interrupted }
+  if state.is_day_over { :new_day } else { :quit }
+}
+
+fn show(edit state: State, date: Date) {
+  now = Clock.now()
+  if state.app.zone.to_local(now).date != date {
+    state.is_day_over = true
+    return ui.quit()
+  }
+
+  view.show(edit state.app, now)
 }
 
 // If a change of the clocks leaves a choice, this takes the later time.
 fn moment_of(local: Zone, wall: LocalTime) -> Moment {
   match local.to_moment(wall) {
     :unique(moment) | :ambiguous(_, moment) | :skipped(_, moment) => moment
-  }
-}
-
-fn main() -> u8 {
-  options = cli.read<Options>("now-serving") catch e { return cli.report(e) }
-  local = zone.local(system.time_zone()) catch e { return io.report(2, "now-serving: {e}") }
-  now = Clock.now()
-  closing = moment_of(local, LocalTime { date: local.to_local(now).date, time: options.closes })
-  var app = App.new(
-    Day.new(Setup { counters: options.counters(), max_overtakes: options.overtakes }),
-    local,
-    closing,
-    now,
-  )
-  ending = run_on_screen(edit app) catch e {
-    return io.report(1, "now-serving: can't use the terminal: {e}")
-  }
-
-  match ending {
-    :quit => 0
-    :interrupted => 130  // as a shell reports Ctrl-C
   }
 }
