@@ -23,3 +23,6 @@
 - The day starts with guesses of 2 to 6 minutes for documents, 5 to 11 for a clerk and 2 to 4 for signing.
 - Estimates suppose that nobody else arrives, that held places stay held and that closed counters stay closed. A number whose step has no open counter shows "paused".
 - The day changes with the local date. A key that's pressed as it changes is dropped, since it was meant for the old board.
+- A resumed day keeps the counters and the overtaking limit that it began with. A new closing time applies at once.
+- If a save fails, the board carries on, shows NOT SAVED and keeps trying.
+- The board won't start on a damaged file for today, or on a folder that another board is using. It never removes an old day's file.

@@ -26,6 +26,9 @@ pub type App {
   pub readonly advice: Advice,
   pub readonly notice: Notice = :quiet,
   pub readonly prompt: Prompt? = none,
+  // Goes up with each change to the day.
+  pub readonly revision: Size = 0,
+  pub save_problem: Text? = none,
   last_press: Press? = none,
 }
 
@@ -114,6 +117,7 @@ pub fn App.ask_to_undo(edit self) {
 
 pub fn App.undo(edit self, now: Moment) {
   @day.undo()
+  @revision += 1
   @prompt = none
   @notice = :done("That's undone. Check which number each counter has.")
   @look_ahead(now)
@@ -121,7 +125,7 @@ pub fn App.undo(edit self, now: Moment) {
 
 pub fn App.clock(self, time: Moment) -> Text { @zone.format("%H:%M", time) }
 
-fn App.refuse(edit self, reason: Str) { @notice = :refused(reason) }
+pub fn App.refuse(edit self, reason: Str) { @notice = :refused(reason) }
 
 // Returns false if the board refused.
 fn App.act(edit self, action: Action, now: Moment) -> Bool {
@@ -130,6 +134,7 @@ fn App.act(edit self, action: Action, now: Moment) -> Bool {
     return false
   }
 
+  @revision += 1
   @notice = :done(describe(action, @day.board))
   @look_ahead(now)
   true

@@ -3,8 +3,13 @@ import ./board { Action, Board }
 import ./service_times { ServiceTimes }
 import ./ticket { Step }
 
+// Each counter has one of the keys 1 to 9.
+pub const max_counters = 9
+
 // `counters` has the step that each counter serves.
 pub data Setup { counters: List<Step>, max_overtakes: Size }
+  where 1 <= counters.size <= max_counters
+
 pub data Event { time: Moment, action: Action }
 
 pub type Day {

@@ -10,7 +10,8 @@ import time { Date, TimeOfDay }
 import zone { LocalTime, Zone }
 import extra/term_ui as ui
 import ./app { App }
-import ./day { Day, Setup }
+import ./day { Day, Setup, max_counters }
+import ./storage
 import ./ticket { Step }
 import ./view
 
@@ -21,9 +22,10 @@ data Options {
   officers: CounterCount = 1,  // signing officers' counters
   overtakes: Size = 2,  // how often appointments may overtake one walk-in
   closes: TimeOfDay = TimeOfDay { hour: 16, minute: 0, second: 0, ms: 0 },  // the closing time
-} where documents + clerks + officers <= 9, "the keys 1 to 9 allow nine counters in all"
+  save: cli.File?,  // keep the day in this folder, so that a restart loses nobody's place
+} where documents + clerks + officers <= max_counters, "the keys 1 to 9 allow nine counters in all"
 
-Options is cli.Cli { closes as "--closes HH:MM" }
+Options is cli.Cli { closes as "--closes HH:MM", save as "--save FOLDER" }
 
 type CounterCount = Int where 1 <= it <= 7
 
@@ -41,7 +43,14 @@ const screen_options = ui.Options { uses_mouse: false, uses_alt: false }
 
 type Failure { message: LogLine }
 type Ending = quit | interrupted | new_day
-type State { app: App, is_day_over: Bool = false }
+
+type State {
+  app: App,
+  date: Date,
+  folder: Path?,
+  saved_revision: Size = 0,
+  is_day_over: Bool = false,
+}
 
 pub fn main() -> u8 {
   options = cli.read<Options>("now-serving") catch e { return cli.report(e) }
@@ -50,6 +59,7 @@ pub fn main() -> u8 {
 }
 
 fn run(options: Options, local: Zone) -> u8 {
+  _lock = if options.save is some(folder) { some(lock(folder.path())) } else { none }
   loop {
     match run_day(options, local) {
       :quit => return 0
@@ -64,15 +74,59 @@ fn run_day(options: Options, local: Zone) -> Ending {
   date = local.to_local(now).date
   closing = moment_of(local, LocalTime { date, time: options.closes })
   setup = Setup { counters: options.counters(), max_overtakes: options.overtakes }
-  var state = State { app: App.new(Day.new(setup), local, closing, now) }
-  run_on_screen(edit state, date)
+  folder = options.save?.path()
+  day = load(folder, date) else Day.new(setup)
+  var state = State { app: App.new(day, local, closing, now), date, folder }
+  if state.app.day.setup != setup {
+    state.app.refuse("Today keeps the counters and the overtaking limit that it began with.")
+  }
+
+  ending = run_on_screen(edit state)
+  save_changes(edit state) catch e {
+    fail Failure { message: "the last changes weren't saved: {e}" }
+  }
+
+  ending
+}
+
+fn lock(folder: Path) -> io.Lock {
+  storage.lock(folder) catch e {
+    if e.reason is :busy {
+      fail Failure { message: "another board is using that folder" }
+    }
+
+    fail Failure { message: "can't use that folder: {e}" }
+  }
+}
+
+fn load(folder: Path?, date: Date) -> Day? {
+  storage.load(try folder, date) catch e {
+    fail Failure { message: "can't read {date}.json: {e.reason}" }
+  }
+}
+
+fn save_changes(edit state: State) {
+  if state.folder is some(folder) and state.saved_revision != state.app.revision {
+    storage.save(folder, state.date, state.app.day)
+    state.saved_revision = state.app.revision
+  }
+}
+
+// A change is saved before it's drawn. Families can't wait for a full disk, so after a failure the
+// board carries on, says so and keeps trying.
+fn autosave(edit state: State) {
+  is_time_to_retry = ui.every("retry", 2s)
+  if ui.has_changed("revision", "{state.app.revision}") or is_time_to_retry {
+    state.app.save_problem = none
+    save_changes(edit state) catch e { state.app.save_problem = "{e}" }
+  }
 }
 
 // Takes over the terminal, runs the view until it ends, and then puts the terminal back.
-fn run_on_screen(edit state: State, date: Date) -> Ending {
+fn run_on_screen(edit state: State) -> Ending {
   (ending, received) = terminal.full_screen(time_to_stop, screen => with ScreenIo = screen.io() {
     ui.run(edit state, screen_options, (edit draft, edit provider) => with ui.View = edit provider {
-      show(edit draft, date)
+      show(edit draft)
     })
   }) catch e {
     fail Failure { message: "can't use the terminal: {e}" }
@@ -84,14 +138,15 @@ fn run_on_screen(edit state: State, date: Date) -> Ending {
   if state.is_day_over { :new_day } else { :quit }
 }
 
-fn show(edit state: State, date: Date) {
+fn show(edit state: State) {
   now = Clock.now()
-  if state.app.zone.to_local(now).date != date {
+  if state.app.zone.to_local(now).date != state.date {
     state.is_day_over = true
     return ui.quit()
   }
 
   view.show(edit state.app, now)
+  autosave(edit state)
 }
 
 // If a change of the clocks leaves a choice, this takes the later time.

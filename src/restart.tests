@@ -1,6 +1,10 @@
 // These tests run the real main on a simulated machine, whose clock and power they control.
+import time
 import extra/tui
-import server/scenarios { HostProcess, becomes_true, move_clock, start_command }
+import server/scenarios {
+  HostProcess, becomes_true, move_clock, power_loss, read_file, run_command, set_disk_fault,
+  start_command, write_file,
+}
 import ./main
 
 fn screen(board: HostProcess) -> Text {
@@ -34,5 +38,82 @@ test "a board that's left on overnight starts again at number 1" with scenarios 
     press(board, "", "Documents queue: 0")
     press(board, "w", "Number 1 is issued")
     expect switch_off(board) == 0
+  })
+}
+
+test "a power cut loses nothing that the screen has shown" with scenarios {
+  scenarios.run(main.main, autostart: false, () => {
+    before = switch_on("--save days")
+    press(before, "wwwh1\rx2\r", "Number 2 has gone home")
+    press(before, "uy", "That's undone")
+    power_loss()
+    after = switch_on("--save days")
+    press(after, "r1\r", "Number 1 is back")
+    press(after, "m2\r", "Number 2 missed")
+    press(after, "w", "Number 4 is issued")
+    expect switch_off(after) == 0
+  })
+}
+
+test "new options wait for the next day" with scenarios {
+  scenarios.run(main.main, autostart: false, () => {
+    first = switch_on("--save days")
+    press(first, "w", "Number 1 is issued")
+    expect switch_off(first) == 0
+    second = switch_on("--save days --clerks 3")
+    press(second, "", "Today keeps the counters")
+    press(second, "", "1-5 counter finished")
+    move_clock(24h)
+    press(second, "", "1-6 counter finished")
+    expect switch_off(second) == 0
+  })
+}
+
+test "a second board can't share the folder" with scenarios {
+  scenarios.run(main.main, autostart: false, () => {
+    first = switch_on("--save days")
+    second = start_command("--save days")
+    expect second.wait_for_exit(5s) == 1 and second.stderr().contains("another board")
+    expect switch_off(first) == 0
+  })
+}
+
+test "on a full disk the board carries on, warns, and saves when it can" with scenarios {
+  scenarios.run(main.main, autostart: false, () => {
+    board = switch_on("--save days")
+    set_disk_fault(:full)
+    press(board, "w", "NOT SAVED")
+    press(board, "w", "Number 2 is issued")
+    set_disk_fault(:ok)
+    expect becomes_true(5s, () => not screen(board).contains("NOT SAVED"))
+    power_loss()
+    press(switch_on("--save days"), "w", "Number 3 is issued")
+  })
+}
+
+test "quitting with changes that can't be saved is a failure" with scenarios {
+  scenarios.run(main.main, autostart: false, () => {
+    board = switch_on("--save days")
+    set_disk_fault(:full)
+    press(board, "w", "NOT SAVED")
+    expect switch_off(board) == 1
+  })
+}
+
+test "a damaged file is refused and left alone" with scenarios {
+  impossible_event = `{"time":"2027-01-07T09:00:00Z","action":{"finish":0}}`
+  damaged = each(
+    "shopping list",
+    `{"setup":{"counters":[],"max_overtakes":2},"events":[]}`,
+    `{"setup":{"counters":["clerk"],"max_overtakes":2},"events":[EVENT]}`,
+  ).replace("EVENT", impossible_event)
+
+  scenarios.run(main.main, autostart: false, () => {
+    file = "days/{time.date(Clock.now())}.json"
+    write_file(file, damaged)
+    result = run_command("--save days")
+    expect result.exit_code == 1 and result.stderr.contains("can't read")
+    expect result.stderr.contains("impossible") == damaged.contains("finish")
+    expect read_file(file) == damaged
   })
 }

@@ -7,6 +7,8 @@ import ./keys
 import ./prompt { NumberCommand }
 import ./queue_view
 
+const alarm = Style { color: :red, bold: true }
+
 // This runs again after every key or timer, so the state only changes inside a handler.
 pub fn show(edit app: App, now: Moment) {
   keys.listen(edit app, now)
@@ -14,6 +16,7 @@ pub fn show(edit app: App, now: Moment) {
 
   ui.with_size((columns, rows) => {
     heading(app, now)
+    if app.save_problem is some(problem) { ui.label(" NOT SAVED: {problem}", style: alarm) }
     counter_view.show(app.day.board, columns, rows, now)
     queue_view.show(app.day.board.tickets, app.waits)
     door_line(app)
@@ -56,7 +59,7 @@ fn status_line(app: App) {
   match app.notice {
     :quiet => ui.label("")
     :done(text) => ui.label(" {text}")
-    :refused(text) => ui.label(" {text}", style: Style { color: :red, bold: true })
+    :refused(text) => ui.label(" {text}", style: alarm)
   }
 }
 
