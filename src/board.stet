@@ -113,8 +113,11 @@ fn Board.hold(edit self, id: TicketId) {
   @send_away(id, :held)
 }
 
+// Even a family that went home may come back, so one mistyped number can't cost anyone their place.
 fn Board.come_back(edit self, id: TicketId) {
-  if @current_ticket(id).status is :waiting | :called(_) { fail Refusal.not_away }
+  ticket = @tickets.get(id) else fail Refusal.no_such_number
+  if ticket.status is :registered { fail Refusal.visit_is_over }
+  if ticket.status is :waiting | :called(_) { fail Refusal.not_away }
   @tickets[id].status = :waiting
   @tickets[id].misses = 0
 }

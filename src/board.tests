@@ -75,15 +75,18 @@ test "stepping out doesn't give appointments a fresh allowance" {
   expect board.serving()[0] == 2
 }
 
-test "a family that has gone home frees its counter, and can't come back" {
+test "a family that has gone home frees its counter, and keeps its seniority if it comes back" {
   expect after([walk_in, :withdraw(0)]).serving() == [none, none, none, none]
-  expect after([walk_in, :withdraw(0), :come_back(0)]) fails :visit_is_over
+  expect after([walk_in, :withdraw(0), :hold(0)]) fails :visit_is_over
+  board = after(List.filled(4, walk_in) + [:withdraw(2), :come_back(2), :finish(0)])
+  expect board.serving()[0] == 2
 }
 
 test "a hold or a return that makes no sense is refused" {
   expect after([walk_in, :hold(1)]) fails :no_such_number
   expect after([walk_in, :hold(0), :hold(0)]) fails :already_held
   expect after([walk_in, :come_back(0)]) fails :not_away
+  expect after([walk_in, :finish(0), :finish(2), :finish(3), :come_back(0)]) fails :visit_is_over
 }
 
 test "a missed number sits out for two minutes, and is then called in its old place" {

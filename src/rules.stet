@@ -39,7 +39,8 @@ pub spec fn is_allowed(was: Board, action: Action) -> Bool {
     :finish(counter) => counter < was.counters.size and was.counters[counter].call is not none
     :hold(id) =>
       id < was.tickets.size and was.tickets[id].status is :waiting | :called(_) | :missed(_)
-    :come_back(id) => id < was.tickets.size and was.tickets[id].status is :held | :missed(_)
+    :come_back(id) =>
+      id < was.tickets.size and was.tickets[id].status is :held | :missed(_) | :withdrawn
     :withdraw(id) =>
       id < was.tickets.size and not (was.tickets[id].status is :registered | :withdrawn)
   }

@@ -51,14 +51,15 @@ fn Model.act(edit self, action: Action, minute: Int) -> Bool {
 }
 
 fn Family.act(edit self, action: Action, minute: Int) -> Bool {
-  if @has_left { return false }
+  if @steps_done == 3 or (@has_left and action is not :come_back(_)) { return false }
   match action {
     :miss(_) if @counter is not none => {
       @misses += 1
       @is_held = @misses == 3
     }
     :hold(_) if not @is_held => @is_held = true
-    :come_back(_) if @is_held or @recall_minute is not none => {
+    :come_back(_) if @is_held or @has_left or @recall_minute is not none => {
+      @has_left = false
       @is_held = false
       @misses = 0
     }

@@ -26,7 +26,7 @@ pub type Status =
   | missed(since: Moment)  // it didn't answer, and will be called again
   | held                   // out of the room, with its place kept
   | registered
-  | withdrawn  // gone for the day, without finishing
+  | withdrawn  // gone home without finishing, and off the screen
 
 pub data Ticket {
   kind: Kind,
