@@ -29,6 +29,8 @@ fn heading(app: App, now: Moment) {
   ui.row(padding: (1, 0), style: Style { reverse: true, bold: true }, () => {
     ui.label("BIRTH REGISTRY · NOW SERVING")
     ui.spacer()
+    issued = app.day.board.tickets.size
+    if issued > 0 { ui.label("last number issued: {issued} · ") }
     ui.label("{app.clock(now)} · closes at {app.clock(app.closing)}")
   })
 }

@@ -187,3 +187,7 @@ test "a miss can be undone after its recall" {
 }
 
 test "nothing is undone without a yes" { expect screen_after("wh1\runy").contains("place held") }
+
+test "the attendant can still read a new number after someone else's key" {
+  expect screen_after("ww1").contains("last number issued: 2")
+}
