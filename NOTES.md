@@ -17,6 +17,8 @@
 - A family isn't overtaken while it's away, and it keeps the count that it had.
 - A returning family doesn't displace one that has already been called.
 - While a question is open, the digits answer it and free no counter. It stays open after a wrong number.
+- Capital letters work as small ones do.
+- A key that does nothing may be a mistyped command, so the digits after it free no counter until Enter or Esc is pressed, or another question has been closed. The letters still work.
 - A counter's key is refused within two seconds of its call, and while the key is held down.
 - The door's warning is advice. A number can still be issued, and counters keep calling after closing time.
 - A range is the time until the number's next call. Its ends use the means of the quicker and the slower half of each step's last ten services, and the door's warning uses the mean of all ten. The longest counts as no more than three times the second longest.

@@ -86,8 +86,8 @@ pub fn App.cancel(edit self) {
   @notice = :quiet
 }
 
-pub fn App.type_digit(edit self, digit: Char) {
-  if edit @prompt is some(:number(_, typed)) { typed.push_char(digit) }
+pub fn App.type_digit(edit self, digit: Int) {
+  if edit @prompt is some(:number(_, typed)) { typed.add_int(digit) }
 }
 
 pub fn App.erase_digit(edit self) {
@@ -110,8 +110,11 @@ pub fn App.open_or_close(edit self, counter: CounterId, now: Moment) {
 }
 
 pub fn App.ask_to_undo(edit self) {
-  event = @day.event_to_undo()
-    else return @refuse("There's nothing to undo. To cancel a number, press x.")
+  event = @day.event_to_undo() else {
+    @ask(:stray_key)
+    return @refuse("There's nothing to undo. To cancel a number, press x.")
+  }
+
   @ask(:undo("{@clock(event.time)} {describe(event.action, @day.board)}"))
 }
 

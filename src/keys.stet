@@ -1,47 +1,66 @@
 // What each key does.
 import extra/term_ui as ui
+import extra/tui
 import ./app { App }
 import ./prompt { NumberCommand }
-import ./ticket { CounterId }
+
+pub type Digit = Int where 0 <= it <= 9
+
+// A letter is in lower case, so that Caps Lock changes nothing.
+pub type Key = digit(Digit) | letter(Char) | enter | backspace | escape | other
 
 pub fn listen(edit app: App, now: Moment) {
-  match app.prompt {
-    none => listen_for_command(edit app, now)
-    some(:number(_, _)) => listen_for_number(edit app, now)
-    some(:counter_to_switch) => if pressed_counter() is some(id) { app.open_or_close(id, now) }
-    some(:undo(_)) => if ui.is_pressed(:char('y')) { app.undo(now) }
-    some(:quit) => if ui.is_pressed(:char('y')) { ui.quit() }
-  }
-
-  if ui.is_pressed(:escape) or ui.is_pressed(:char('n')) { app.cancel() }
+  ui.on_event(event => {
+    key = key_of(event) else return false
+    if app.prompt is some(:quit) and key is :letter('y') { ui.quit() }
+    press(edit app, key, now)
+    true
+  })
 }
 
-fn listen_for_command(edit app: App, now: Moment) {
-  if pressed_counter() is some(counter) { app.free_counter(counter, now) }
-  if ui.is_pressed(:char('w')) { app.issue(:walk_in, now) }
-  if ui.is_pressed(:char('a')) { app.issue(:appointment, now) }
-  if ui.is_pressed(:char('c')) { app.ask(:counter_to_switch) }
-  if ui.is_pressed(:char('u')) { app.ask_to_undo() }
-  if ui.is_pressed(:char('q')) { app.ask(:quit) }
-  for command in NumberCommand.all {
-    if ui.is_pressed(:char(command.key)) { app.ask(:number(command, "")) }
+// Returns none for what the terminal library handles: Ctrl-C, Ctrl-L and Ctrl-Z.
+fn key_of(event: tui.Event) -> Key? {
+  match event {
+    :key(:char('c' | 'l' | 'z'), :ctrl) => none
+    :key(:char(typed), :plain) => if typed.to_digit(10) is some(digit) {
+      :digit(digit)
+    } else {
+      :letter(typed.lower_ascii())
+    }
+    :key(:enter, _) => :enter
+    :key(:backspace, _) => :backspace
+    :key(:escape, _) => :escape
+    :key(_, _) => :other
+    else => none
   }
 }
 
-fn listen_for_number(edit app: App, now: Moment) {
-  for digit in "0123456789".chars {
-    if ui.is_pressed(:char(digit)) { app.type_digit(digit) }
+pub fn press(edit app: App, key: Key, now: Moment) {
+  match (app.prompt, key) {
+    (_, :escape) | (none | some(:stray_key), :enter) => app.cancel()
+    (none, :digit(digit)) if digit > 0 => app.free_counter(digit - 1, now)
+    (none | some(:stray_key), :letter(letter)) => start_command(edit app, letter, now)
+    (none, _) => app.ask(:stray_key)
+    (some(:number(_, _)), :digit(digit)) => app.type_digit(digit)
+    (some(:number(_, _)), :backspace) => app.erase_digit()
+    (some(:number(_, _)), :enter) => app.enter_number(now)
+    (some(:counter_to_switch), :digit(digit)) if digit > 0 => app.open_or_close(digit - 1, now)
+    (some(:undo(_)), :letter('y')) => app.undo(now)
+    (some(:undo(_) | :quit), :letter('n')) => app.cancel()
+    else => {}
   }
-
-  if ui.is_pressed(:backspace) { app.erase_digit() }
-  if ui.is_pressed(:enter) { app.enter_number(now) }
 }
 
-fn pressed_counter() -> CounterId? {
-  var pressed: CounterId? = none
-  for counter, key in "123456789".char_list() {
-    if ui.is_pressed(:char(key)) { pressed = counter }
+fn start_command(edit app: App, letter: Char, now: Moment) {
+  match letter {
+    'w' => app.issue(:walk_in, now)
+    'a' => app.issue(:appointment, now)
+    'c' => app.ask(:counter_to_switch)
+    'u' => app.ask_to_undo()
+    'q' => app.ask(:quit)
+    else => match NumberCommand.all.first_where(command => command.key == letter) {
+      some(command) => app.ask(:number(command, ""))
+      none => app.ask(:stray_key)
+    }
   }
-
-  pressed
 }

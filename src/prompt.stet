@@ -7,6 +7,8 @@ pub type Prompt =
   | counter_to_switch
   | undo(description: Text)
   | quit
+  // A key that did nothing may have been meant for h, so the digits after it mustn't free counters.
+  | stray_key
 
 // The commands that are followed by a family's number and Enter.
 pub table NumberCommand | key: Char | help: Str    | question: Str {

@@ -80,6 +80,8 @@ fn help_lines(app: App) {
     some(:counter_to_switch) => question("Close or open which counter?", "Esc cancels")
     some(:undo(description)) => question("Undo this? {description}", "y yes · n no")
     some(:quit) => question("Switch the board off?", "y yes · n no")
+    some(:stray_key) =>
+      question("That key did nothing. The counters' keys are paused.", "Enter or Esc carries on")
   }
 }
 

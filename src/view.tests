@@ -191,3 +191,51 @@ test "nothing is undone without a yes" { expect screen_after("wh1\runy").contain
 test "the attendant can still read a new number after someone else's key" {
   expect screen_after("ww1").contains("last number issued: 2")
 }
+
+// Twelve walk-ins are in the room, and all three counters have been busy for a minute.
+fn Room.busy() -> Room {
+  var room = Room.new()
+  for typed in ["w".repeat(12), "1", "21"] {
+    _ = room.press(typed)
+    _ = room.wait(1m)
+  }
+
+  room
+}
+
+fn Room.steps(self) -> List<Step> { @app.day.board.tickets.map(ticket => ticket.step) }
+
+test "with Caps Lock on, holding number 12 frees no counter" {
+  var room = Room.busy()
+  expect room.press("H12\r").contains("Number 12's place is held.")
+  expect room.steps() == Room.busy().steps()
+}
+
+test "every letter works as a capital" {
+  typed = each("wa", "wm1\r", "wh1\rr1\r", "wx1\r", "c1", "c1uy", "c1un", "q", "qn")
+  expect screen_after(typed.upper_ascii()) == screen_after(typed)
+}
+
+test "the number after a mistyped letter frees no counter" {
+  var room = Room.busy()
+
+  // The last three are h on a Russian keyboard, Ctrl-X and an arrow.
+  wrong = each("j", "n", "y", "0", " ", "\t", "\x7f", "р", "\x18", "\x1b[A")
+  expect room.press(wrong).contains("That key did nothing.")
+  _ = room.wait(each(0s, 1m))
+  _ = room.press("12{each("\r", escape)}")
+  expect room.app.day == Room.busy().app.day
+  expect room.press("1").contains("Counter 1 has finished.")
+}
+
+test "the right letter works straight after a wrong one" {
+  expect screen_after("wjh1\r").contains("1 place held")
+}
+
+test "a u with nothing to undo is a mistyped letter too" {
+  expect not screen_after("wu1").contains("Counter 1 has finished.")
+}
+
+test "an n that's caught with the m doesn't close its question" {
+  expect screen_after("wmn1\r").contains("Number 1 missed its call")
+}
