@@ -30,6 +30,8 @@ pub type App {
   pub readonly revision: Size = 0,
   pub save_problem: Text? = none,
   last_press: Press? = none,
+  // Digits that run on from this moment weren't typed to free a counter that's on the screen.
+  stray_digits_at: Moment? = none,
 }
 
 pub fn App.new(take day: Day, take zone: Zone, closing: Moment, now: Moment) -> App {
@@ -46,7 +48,9 @@ pub fn App.issue(edit self, kind: Kind, now: Moment) { _ = @act(:issue(kind), no
 
 // A key that's pressed twice or held down would send the next family past its step unseen.
 pub fn App.free_counter(edit self, counter: CounterId, now: Moment) {
-  is_slip = @has_just_called(counter, now) or @is_key_repeat(counter, now)
+  is_stray = @stray_digits_at is some(time) and is_within(key_repeat_time, time, now)
+  is_slip = is_stray or @has_just_called(counter, now) or @is_key_repeat(counter, now)
+  if is_stray { @stray_digits_at = now }
   @last_press = Press { counter, time: now }
   if is_slip {
     return @refuse(
@@ -58,11 +62,24 @@ pub fn App.free_counter(edit self, counter: CounterId, now: Moment) {
 }
 
 fn App.has_just_called(self, counter: CounterId, now: Moment) -> Bool {
-  @day.board.counters.get(counter)?.call is some(call) and 0s <= now - call.since < min_service_time
+  @day.board.counters.get(counter)?.call is some(call)
+    and is_within(min_service_time, call.since, now)
 }
 
 fn App.is_key_repeat(self, counter: CounterId, now: Moment) -> Bool {
-  @last_press is some(last) and last.counter == counter and 0s <= now - last.time < key_repeat_time
+  @last_press is some(last)
+    and last.counter == counter
+    and is_within(key_repeat_time, last.time, now)
+}
+
+// Either time may be the later, since the clock can be corrected between two keys.
+fn is_within(limit: Duration, one: Moment, other: Moment) -> Bool {
+  one - other < limit and other - one < limit
+}
+
+// Keys that pile up while the screen is frozen arrive late, so a doubled one would seem to be new.
+pub fn App.note_freeze(edit self, start: Moment, end: Moment) {
+  if end - start >= key_repeat_time { @stray_digits_at = end }
 }
 
 // Does whatever is due by now. Call it every second or so.
@@ -107,6 +124,7 @@ pub fn App.enter_number(edit self, now: Moment) {
 
 pub fn App.open_or_close(edit self, counter: CounterId, now: Moment) {
   if @act(:open_or_close(counter), now) { @prompt = none }
+  @stray_digits_at = now
 }
 
 pub fn App.ask_to_undo(edit self) {

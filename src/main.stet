@@ -145,8 +145,10 @@ fn show(edit state: State) {
     return ui.quit()
   }
 
+  revision = state.app.revision
   view.show(edit state.app, now)
   autosave(edit state)
+  if state.app.revision != revision { state.app.note_freeze(now, Clock.now()) }
 }
 
 // If a change of the clocks leaves a choice, this takes the later time.

@@ -117,3 +117,15 @@ test "a damaged file is refused and left alone" with scenarios {
     expect read_file(file) == damaged
   })
 }
+
+test "a slow save doesn't let a doubled key through" with scenarios {
+  scenarios.run(main.main, autostart: false, () => {
+    board = switch_on("--save days --documents 1")
+    press(board, "www", "Documents queue: 2")
+    move_clock(1m)
+    set_disk_fault(:slow(1.2s))
+    press(board, "11", "Too quick.")
+    expect screen(board).contains("Documents queue: 1")
+    expect switch_off(board) == 0
+  })
+}

@@ -239,3 +239,23 @@ test "a u with nothing to undo is a mistyped letter too" {
 test "an n that's caught with the m doesn't close its question" {
   expect screen_after("wmn1\r").contains("Number 1 missed its call")
 }
+
+test "digits that run on from the answer to c free no counter" {
+  // A doubled key, a key that's held down, and a number after a c that was meant to be an x.
+  var room = Room.busy()
+  for key in each("c11", "c{"1".repeat(20)}", "c123\r").chars {
+    _ = room.press("{key}")
+    _ = room.wait(500ms)
+  }
+
+  expect room.steps() == Room.busy().steps()
+  _ = room.wait(200ms)
+  expect room.press("1").contains("Counter 1 has finished.")
+}
+
+test "a small correction of the clock doesn't let a doubled key through" {
+  var room = Room.busy()
+  _ = room.press("1")
+  room.now -= 1s
+  expect room.press("1").contains("Too quick.")
+}
