@@ -41,6 +41,8 @@ pub type Board {
 // Makes a board with a free counter for each of these steps.
 pub fn Board.new(counters: [Step], max_overtakes: Size) -> Board {
   claim result.max_overtakes == max_overtakes and result.tickets.is_empty()
+  claim result.counters.size == counters.size
+  claim every id, counter in result.counters { counter.is_open and counter.step == counters[id] }
 
   Board { counters: counters.map(step => Counter { step }), max_overtakes }
 }
@@ -56,12 +58,21 @@ pub fn Board.apply(edit self, action: Action, now: Moment) {
   claim if succeeds { rules.advances_only_the_finished(old self, action, @tickets) }
   claim rules.calls_by_seniority(old @tickets, @tickets)
   claim rules.counts_overtakes(old @tickets, @tickets)
+  claim rules.counts_only_overtakes(old @tickets, @tickets)
+  claim rules.appointments_go_first(old @tickets, @tickets, @max_overtakes)
+  claim if succeeds {
+    rules.opens_and_closes_only_as_asked(old @counters, action, @counters)
+  }
+
+  claim rules.closed_counters_call_nobody(old @counters, @counters)
+  claim rules.new_calls_start_at(old @counters, @counters, now)
   claim if succeeds {
     every counter in @counters { rules.keeps_nobody_waiting(counter, @tickets) }
   }
 
   @record(action, now)
   @fill_counters(now)
+  proof rules.every_pass_is_counted(old @tickets, @tickets)
 }
 
 fn Board.record(edit self, action: Action, now: Moment) {
@@ -134,17 +145,32 @@ fn Board.fill_counters(edit self, now: Moment) {
   claim rules.keeps_setup(old self, self)
   claim rules.only_calls(old @tickets, @tickets)
   claim rules.calls_by_seniority(old @tickets, @tickets)
-  claim rules.counts_overtakes(old @tickets, @tickets)
+  claim rules.counts_only_overtakes(old @tickets, @tickets)
+  claim rules.appointments_go_first(old @tickets, @tickets, @max_overtakes)
+  claim every id, counter in old @counters { @counters[id].is_open == counter.is_open }
+  claim rules.closed_counters_call_nobody(old @counters, @counters)
+  claim rules.new_calls_start_at(old @counters, @counters, now)
   claim every counter in @counters { rules.keeps_nobody_waiting(counter, @tickets) }
 
   for counter in 0..@counters.size {
     invariant rules.keeps_setup(old self, self)
     invariant rules.only_calls(old @tickets, @tickets)
     invariant rules.calls_by_seniority(old @tickets, @tickets)
-    invariant rules.counts_overtakes(old @tickets, @tickets)
+    invariant rules.new_calls_are_below(old @tickets, @tickets, counter)
+    invariant rules.counts_only_overtakes(old @tickets, @tickets)
+    invariant rules.appointments_go_first(old @tickets, @tickets, @max_overtakes)
+    invariant every id, was in old @counters { @counters[id].is_open == was.is_open }
+    invariant rules.closed_counters_call_nobody(old @counters, @counters)
+    invariant rules.new_calls_start_at(old @counters, @counters, now)
     invariant every done in 0..counter { rules.keeps_nobody_waiting(@counters[done], @tickets) }
 
+    spec before = self
     @fill_counter(counter, now)
+    prove rules.counts_only_overtakes(old @tickets, @tickets) by {
+      if before.counters[counter].call is none and @counters[counter].call is some(call) {
+        rules.one_call_keeps_counts(old @tickets, before.tickets, @tickets, call.ticket, counter)
+      }
+    }
   }
 }
 

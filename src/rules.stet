@@ -1,5 +1,7 @@
 // The terms of the board's claims. They call none of the code that they judge, so that one slip
 // can't change both. `was` is the state before a change, and `now` is the state after it.
+part proofs/overtakes
+
 import ./board { Action, Board, Counter }
 import ./ticket { Ticket }
 
@@ -50,6 +52,29 @@ pub spec fn keeps_setup(was: Board, now: Board) -> Bool {
   now.max_overtakes == was.max_overtakes
     and now.counters.size == was.counters.size
     and every id, counter in was.counters { now.counters[id].step == counter.step }
+}
+
+pub spec fn opens_and_closes_only_as_asked(was: [Counter], action: Action, now: [Counter]) -> Bool {
+  every id, counter in was {
+    is_asked = action is :open_or_close(named) and named == id
+    id < now.size and (now[id].is_open != counter.is_open) == is_asked
+  }
+}
+
+// A closed counter has nobody, or the family that it had already.
+pub spec fn closed_counters_call_nobody(was: [Counter], now: [Counter]) -> Bool {
+  every id, counter in now {
+    counter.is_open or counter.call is none or (id < was.size and counter.call == was[id].call)
+  }
+}
+
+// A call that wasn't on the screen before dates from this moment, so that the keys know it's new.
+pub spec fn new_calls_start_at(was: [Counter], now: [Counter], time: Moment) -> Bool {
+  every id, counter in now {
+    if counter.call is some(call) {
+      call.since == time or (id < was.size and counter.call == was[id].call)
+    }
+  }
 }
 
 // No number disappears, and a new one is the least senior and starts at the first step.
@@ -132,6 +157,51 @@ pub spec fn counts_overtakes(was: [Ticket], now: [Ticket]) -> Bool {
     before = if senior < was.size { was[senior].overtaken } else { 0 }
     ticket.overtaken
       >= before + range_list(0, now.size).count(junior => is_passed(was, now, senior, junior))
+  }
+}
+
+// A count rises by one for each later appointment that was called before that walk-in, and for no
+// other reason. So its allowance can't be used up, and appointments held back, without cause.
+pub spec fn counts_only_overtakes(was: [Ticket], now: [Ticket]) -> Bool {
+  every senior, ticket in now {
+    before = if senior < was.size { was[senior].overtaken } else { 0 }
+    ticket.overtaken
+      == before + range_list(0, now.size).count(junior => is_overtaken(was, now, senior, junior))
+  }
+}
+
+// Counters that call at the same moment do so in the order of their numbers.
+spec fn is_overtaken(was: [Ticket], now: [Ticket], senior: Int, junior: Int) -> Bool {
+  0 <= senior < junior < now.size
+    and now[senior].kind is :walk_in
+    and now[junior].kind is :appointment
+    and now[senior].step == now[junior].step
+    and is_newly_called(was, now, junior)
+    and (now[senior].status is :waiting
+      or (is_newly_called(was, now, senior)
+        and now[junior].status is :called(first)
+        and now[senior].status is :called(second)
+        and first < second))
+}
+
+// If a walk-in is called while an appointment is left waiting for that step, then some walk-in
+// ahead of the appointment has been overtaken as often as it may be.
+pub spec fn appointments_go_first(was: [Ticket], now: [Ticket], limit: Int) -> Bool {
+  every called, walk_in in now {
+    every waiting, appointment in now {
+      if walk_in.kind is :walk_in
+          and is_newly_called(was, now, called)
+          and appointment.kind is :appointment
+          and appointment.status is :waiting
+          and appointment.step == walk_in.step {
+        any ahead in 0..waiting {
+          now[ahead].kind is :walk_in
+            and now[ahead].step == walk_in.step
+            and now[ahead].overtaken == limit
+            and (now[ahead].status is :waiting or is_newly_called(was, now, ahead))
+        }
+      }
+    }
   }
 }
 
