@@ -1,9 +1,8 @@
 // Compares the board with a plain model, which is written from the spec and README.md and calls
 // none of the board's code.
 import random
+import ./random_days { random_action, random_setup }
 import ./ticket { Step }
-
-const steps: List<Step> = [:documents, :documents, :clerk, :clerk, :signing]
 
 data Family {
   has_appointment: Bool,
@@ -16,7 +15,7 @@ data Family {
   overtaken_by: List<Int> = [],
 }
 
-type Model { limit: Int, families: List<Family> = [], closed: Set<Int> = Set() }
+type Model { steps: List<Step>, limit: Int, families: List<Family> = [], closed: Set<Int> = Set() }
 
 fn Model.family_at(self, counter: Int) -> Size? {
   @families.find_where(family => family.counter == counter)
@@ -37,7 +36,7 @@ fn Model.act(edit self, action: Action, minute: Int) -> Bool {
     :recall => for edit family in @families {
       if family.recall_minute is some(due) and due <= minute { family.recall_minute = none }
     }
-    :open_or_close(counter) if counter >= steps.size => return false
+    :open_or_close(counter) if counter >= @steps.size => return false
     :open_or_close(counter) => if @closed.has(counter) {
       @closed.retain(other => other != counter)
     } else {
@@ -77,7 +76,7 @@ fn Model.call_to(edit self, counter: Int) {
   var line = List<Int>()
   for id, family in @families {
     is_away = family.is_held or family.has_left or family.recall_minute is not none
-    if not is_away and family.counter is none and family.steps_done == Int(steps[counter]) {
+    if not is_away and family.counter is none and family.steps_done == Int(@steps[counter]) {
       line.push(id)
     }
   }
@@ -89,41 +88,49 @@ fn Model.call_to(edit self, counter: Int) {
   @families[line[place]].counter = counter
 }
 
-// Some of these name a counter or a number that doesn't exist.
-fn random_action(edit rng: random.Rng, issued: Size) -> Action {
-  counter = rng.below(steps.size + 1)
-  id = rng.below(issued + 1)
-  match rng.below(20) {
-    0..=1 => :issue(:walk_in)
-    2 => :issue(:appointment)
-    3..=8 => :finish(counter)
-    9..=12 => :miss(id)
-    13..=14 => :recall
-    15 => :hold(id)
-    16..=17 => :come_back(id)
-    18 => :withdraw(id)
-    else => :open_or_close(counter)
+fn compare_for_a_day(edit rng: random.Rng, steps: [Step], limit: Size) {
+  var board = Board.new(steps, limit), model = Model { steps, limit }
+  for minute in 0..300 {
+    action = random_action(edit rng, board)
+    var is_accepted = true
+    board.apply(action, Moment.epoch() + 1m * minute) catch _ { is_accepted = false }
+    expect is_accepted == model.act(action, minute)
+    for id, counter in board.counters {
+      model.call_to(id)
+      expect counter.call?.ticket == model.family_at(id)
+      expect counter.is_open != model.closed.has(id)
+    }
+
+    expect board.tickets.map(ticket => (Int(ticket.overtaken), ticket.status is :held))
+      == model.families.map(
+        family => (family.overtaken_by.size, family.is_held and not family.has_left)
+      )
   }
 }
 
 test "the board agrees with the model through many random days" {
   for seed in 0..200 {
-    limit = seed % 4
-    var rng = random.new(seed), board = Board.new(steps, limit), model = Model { limit }
-    for minute in 0..300 {
-      action = random_action(edit rng, board.tickets.size)
-      var is_accepted = true
-      board.apply(action, Moment.epoch() + 1m * minute) catch _ { is_accepted = false }
-      expect is_accepted == model.act(action, minute)
-      for id, counter in board.counters {
-        model.call_to(id)
-        expect counter.call?.ticket == model.family_at(id)
-      }
+    var rng = random.new(seed)
+    compare_for_a_day(edit rng, [:documents, :documents, :clerk, :clerk, :signing], seed % 4)
+  }
+}
 
-      expect board.tickets.map(ticket => (Int(ticket.overtaken), ticket.status is :held))
-        == model.families.map(
-          family => (family.overtaken_by.size, family.is_held and not family.has_left)
-        )
+test "it agrees for every layout of counters that the options allow" {
+  var rng = random.new(0)
+  for documents in 1..=7 {
+    for clerks in 1..=8 - documents {
+      for officers in 1..=9 - documents - clerks {
+        steps = List.filled(documents, Step.documents)
+          + List.filled(clerks, Step.clerk)
+          + List.filled(officers, Step.signing)
+        for limit in 0..4 { compare_for_a_day(edit rng, steps, limit) }
+      }
     }
   }
+}
+
+test "it agrees for counters in any order" (seed: Int) {
+  var rng = random.new(seed)
+  setup = random_setup(edit rng)
+  compare_for_a_day(edit rng, setup.counters, setup.max_overtakes)
 }

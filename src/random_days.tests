@@ -1,0 +1,28 @@
+// Random offices and actions, for the tests that play whole days.
+import random
+import ./board { Action, Board }
+import ./day { Setup }
+import ./ticket { Step }
+
+// The counters are in any order, and a step may have none, as in a file that's been edited.
+pub fn random_setup(edit rng: random.Rng) -> Setup {
+  counters = List.filled_by(rng.between(1, 9), _ => Step.all[rng.below(3)])
+  Setup { counters, max_overtakes: rng.below(4) }
+}
+
+// Some of these name a counter or a number that doesn't exist.
+pub fn random_action(edit rng: random.Rng, board: Board) -> Action {
+  counter = rng.below(board.counters.size + 1)
+  id = rng.below(board.tickets.size + 1)
+  match rng.below(20) {
+    0..=1 => :issue(:walk_in)
+    2 => :issue(:appointment)
+    3..=8 => :finish(counter)
+    9..=12 => :miss(id)
+    13..=14 => :recall
+    15 => :hold(id)
+    16..=17 => :come_back(id)
+    18 => :withdraw(id)
+    else => :open_or_close(counter)
+  }
+}
