@@ -63,7 +63,7 @@ pub fn App.free_counter(edit self, counter: CounterId, now: Moment) {
 
 fn App.has_just_called(self, counter: CounterId, now: Moment) -> Bool {
   @day.board.counters.get(counter)?.call is some(call)
-    and is_within(min_service_time, call.since, now)
+    and is_within(min_service_time, call.announced, now)
 }
 
 fn App.is_key_repeat(self, counter: CounterId, now: Moment) -> Bool {
@@ -137,7 +137,7 @@ pub fn App.ask_to_undo(edit self) {
 }
 
 pub fn App.undo(edit self, now: Moment) {
-  @day.undo()
+  @day.undo(now)
   @revision += 1
   @prompt = none
   @notice = :done("That's undone. Check which number each counter has.")
@@ -175,5 +175,6 @@ fn describe(action: Action, board: Board) -> Text {
     :withdraw(id) => "Number {id + 1} has gone home."
     :open_or_close(counter) if board.counters[counter].is_open => "Counter {counter + 1} is open."
     :open_or_close(counter) => "Counter {counter + 1} will call nobody else."
+    :repeat_call(counter) => "Counter {counter + 1} is calling again."
   }
 }

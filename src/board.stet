@@ -3,7 +3,8 @@
 import ./rules
 import ./ticket { CounterId, Kind, Status, Step, Ticket, TicketId }
 
-pub data Call { ticket: TicketId, since: Moment }
+// The service is timed from `since`. `announced` is later if the call has been repeated.
+pub data Call { ticket: TicketId, since: Moment, announced: Moment }
 
 // A counter that closes keeps the family that it has, and calls no more.
 pub data Counter { step: Step, is_open: Bool = true, call: Call? = none }
@@ -17,6 +18,7 @@ pub type Action =
   | come_back(TicketId)
   | withdraw(TicketId)
   | open_or_close(CounterId)
+  | repeat_call(CounterId)  // makes that counter's call a new one, if it has any
 
 pub table Refusal | message: Str {
   no_such_counter | "There's no such counter."
@@ -85,6 +87,7 @@ fn Board.record(edit self, action: Action, now: Moment) {
     :come_back(id) => @come_back(id)
     :withdraw(id) => @send_away(id, :withdrawn)
     :open_or_close(counter) => @open_or_close(counter)
+    :repeat_call(counter) => @repeat_call(counter, now)
   }
 }
 
@@ -98,6 +101,11 @@ fn Board.finish(edit self, counter: CounterId) {
 fn Board.open_or_close(edit self, counter: CounterId) {
   if counter >= @counters.size { fail Refusal.no_such_counter }
   @counters[counter].is_open = not @counters[counter].is_open
+}
+
+fn Board.repeat_call(edit self, counter: CounterId, now: Moment) {
+  call = @counters.get(counter)?.call else return
+  @counters[counter].call = Call { ..call, announced: now }
 }
 
 fn Board.current_ticket(self, id: TicketId) -> Ticket {
@@ -185,7 +193,7 @@ fn Board.fill_counter(edit self, counter: CounterId, now: Moment) {
   }
 
   @tickets[next].status = :called(counter)
-  @counters[counter].call = Call { ticket: next, since: now }
+  @counters[counter].call = Call { ticket: next, since: now, announced: now }
 }
 
 // The first appointment goes next, unless that would overtake some walk-in once too often. Then the

@@ -38,7 +38,7 @@ pub fn show(board: Board, columns: Size, rows: Size, now: Moment) {
 }
 
 fn tile(id: CounterId, counter: Counter, scale: Scale?, now: Moment) {
-  is_new_call = counter.call is some(call) and 0s <= now - call.since < highlight_time
+  is_new_call = counter.call is some(call) and 0s <= now - call.announced < highlight_time
   color = step_color(counter.step)
   border_style = Style { color, dim: not counter.is_open }
   ui.panel("Counter {id + 1}", width: :fill, border_style: border_style, () => {

@@ -1,5 +1,5 @@
 // One day's work: the board, the events that led to it, and the service times that they show.
-import ./board { Action, Board }
+import ./board { Action, Board, Counter }
 import ./service_times { ServiceTimes }
 import ./ticket { Step }
 
@@ -41,15 +41,27 @@ pub fn Day.apply(edit self, action: Action, now: Moment) {
 }
 
 // An issued number is in a family's hand, so taking it back could give it to two families. A recall
-// isn't the staff's doing, and would only happen again.
-fn Event.can_be_undone(self) -> Bool { not (@action is :issue(_) | :recall) }
+// or a repeated call isn't the staff's doing, and would only happen again.
+fn Event.can_be_undone(self) -> Bool { not (@action is :issue(_) | :recall | :repeat_call(_)) }
 
 pub fn Day.event_to_undo(self) -> Event? { @events.last_where(event => event.can_be_undone()) }
 
 // Plays the day again without that event, so the board's rules hold afterward too.
-pub fn Day.undo(edit self) {
+pub fn Day.undo(edit self, now: Moment) {
   at = @events.find_last_where(event => event.can_be_undone()) else return
-  self = Day.replay(@setup, @events[..at] + @events[at + 1..]) catch _ {
-    panic("only issues and recalls follow it, and those are never refused")
+  shown = @board.counters
+  {
+    self = Day.replay(@setup, @events[..at] + @events[at + 1..])
+    @repeat_new_calls(shown, now)
+  } catch _ {
+    panic("the events that can't be undone are never refused")
+  }
+}
+
+// A replay dates its calls in the past, but the room only sees them now.
+fn Day.repeat_new_calls(edit self, shown: [Counter], now: Moment) {
+  for id, was in shown {
+    call = @board.counters[id].call
+    if call is not none and call != was.call { @apply(:repeat_call(id), now) }
   }
 }

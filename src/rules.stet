@@ -35,7 +35,7 @@ pub spec fn called_tickets_are_shown(counters: [Counter], tickets: [Ticket]) -> 
 
 pub spec fn is_allowed(was: Board, action: Action) -> Bool {
   match action {
-    :issue(_) | :recall => true
+    :issue(_) | :recall | :repeat_call(_) => true
     :open_or_close(counter) => counter < was.counters.size
     :miss(id) => id < was.tickets.size and was.tickets[id].status is :called(_)
     :finish(counter) => counter < was.counters.size and was.counters[counter].call is not none
@@ -64,7 +64,9 @@ pub spec fn opens_and_closes_only_as_asked(was: [Counter], action: Action, now: 
 // A closed counter has nobody, or the family that it had already.
 pub spec fn closed_counters_call_nobody(was: [Counter], now: [Counter]) -> Bool {
   every id, counter in now {
-    counter.is_open or counter.call is none or (id < was.size and counter.call == was[id].call)
+    if not counter.is_open and counter.call is some(call) {
+      id < was.size and was[id].call is some(earlier) and earlier.ticket == call.ticket
+    }
   }
 }
 
@@ -72,7 +74,7 @@ pub spec fn closed_counters_call_nobody(was: [Counter], now: [Counter]) -> Bool 
 pub spec fn new_calls_start_at(was: [Counter], now: [Counter], time: Moment) -> Bool {
   every id, counter in now {
     if counter.call is some(call) {
-      call.since == time or (id < was.size and counter.call == was[id].call)
+      call.announced == time or (id < was.size and counter.call == was[id].call)
     }
   }
 }

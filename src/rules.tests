@@ -36,6 +36,7 @@ fn Model.act(edit self, action: Action, minute: Int) -> Bool {
     :recall => for edit family in @families {
       if family.recall_minute is some(due) and due <= minute { family.recall_minute = none }
     }
+    :repeat_call(_) => {}
     :open_or_close(counter) if counter >= @steps.size => return false
     :open_or_close(counter) => if @closed.has(counter) {
       @closed.retain(other => other != counter)

@@ -1,5 +1,6 @@
 // A Session runs the view with no terminal.
 import zone { Zone }
+import extra/tui
 import ./day { Day, Setup }
 import ./ticket { Step }
 
@@ -25,8 +26,11 @@ fn Room.new() -> Room {
 // Returns the screen after these keys, with each run of spaces as one.
 fn Room.press(edit self, typed: Str) -> Text {
   @session.send_keys(typed, uses_alt: false)
-  frame = @session.render((edit provider) => with ui.View = edit provider { show(edit @app, @now) })
-  frame.text().words().list().join(" ")
+  @render().text().words().list().join(" ")
+}
+
+fn Room.render(edit self) -> tui.Frame {
+  @session.render((edit provider) => with ui.View = edit provider { show(edit @app, @now) })
 }
 
 fn Room.wait(edit self, time: Duration) -> Text {
@@ -258,4 +262,34 @@ test "a small correction of the clock doesn't let a doubled key through" {
   _ = room.press("1")
   room.now -= 1s
   expect room.press("1").contains("Too quick.")
+}
+
+test "a call that an undo makes can't be finished for two seconds" {
+  // The undo calls number 1 for the first time, or calls it back.
+  var room = Room.new()
+  for typed in each(["c1", "ww"], ["ww", "1"], ["ww", "h1\r"], ["w", "m1\r"], ["ww", "x1\r"]) {
+    _ = room.press(typed)
+    _ = room.wait(3s)
+  }
+
+  expect room.press("uy1").contains("Too quick.")
+  _ = room.wait(1s)
+  expect room.press("1").contains("Too quick.")
+  expect room.app.day.board.tickets[0].status == :called(0)
+  _ = room.wait(1s)
+  expect room.press("1").contains("Counter 1 has finished.")
+}
+
+test "a call that an undo makes is highlighted" {
+  var room = Room.new()
+  _ = room.press("c1w")
+  _ = room.wait(1m)
+  expect not ui.highlighted_text(room.render()).contains("Documents")
+  _ = room.press("uy")
+  expect ui.highlighted_text(room.render()).contains("Documents")
+}
+
+test "an undo doesn't hold up a counter that it leaves alone" {
+  var room = Room.busy()
+  expect room.press("h12\ruy1").contains("Counter 1 has finished.")
 }
