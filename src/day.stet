@@ -18,6 +18,28 @@ pub type Day {
   pub readonly board: Board,
   pub readonly service_times: ServiceTimes,
 }
+  // The setup and the events decide the rest, so they're all that has to be saved.
+  claim outcome(@setup, @events) == some((@board, @service_times))
+
+// Is none if one of the events is refused.
+spec fn outcome(setup: Setup, events: [Event]) -> (Board, ServiceTimes)? {
+  last = events.last() else return opening_state(setup)
+  (board, service_times) = try outcome(setup, events[..events.size - 1])
+  state_after(board, service_times, last)
+}
+
+fn opening_state(setup: Setup) -> (Board, ServiceTimes)? {
+  (Board.new(setup.counters, setup.max_overtakes), ServiceTimes.new())
+}
+
+fn state_after(
+  take board: Board,
+  take service_times: ServiceTimes,
+  event: Event,
+) -> (Board, ServiceTimes)? {
+  play(edit board, edit service_times, event) catch _ { return none }
+  (board, service_times)
+}
 
 pub fn Day.new(take setup: Setup) -> Day {
   board = Board.new(setup.counters, setup.max_overtakes)
@@ -25,18 +47,51 @@ pub fn Day.new(take setup: Setup) -> Day {
 }
 
 pub fn Day.replay(setup: Setup, events: [Event]) -> Day {
+  claim if succeeds { result.setup == setup and result.events == events }
+  claim if fails { outcome(setup, events) is none }
+  claim every original: Day {
+    if original.setup == setup and original.events == events { succeeds and result == original }
+  }
+
   var day = Day.new(setup)
-  for event in events { day.apply(event.action, event.time) }
+  for at, event in events {
+    invariant day.setup == setup and day.events == events[..at]
+
+    proof every_start_has_an_outcome(setup, events, at + 1)
+    day.apply(event.action, event.time)
+  }
+
   day
 }
 
-// Only a finished step is timed, since a miss or a hold says nothing of how long the work takes.
+proof fn every_start_has_an_outcome(setup: Setup, events: [Event], count: Int) {
+  require 0 <= count <= events.size
+  claim outcome(setup, events) is none or outcome(setup, events[..count]) is not none
+
+  if count < events.size {
+    every_start_has_an_outcome(setup, events[..events.size - 1], count)
+  }
+}
+
 pub fn Day.apply(edit self, action: Action, now: Moment) {
-  finishing = if action is :finish(id) { @board.counters.get(id) } else { none }
-  @board.apply(action, now)
-  @events.push(Event { time: now, action })
+  claim @setup == old @setup
+  claim if succeeds { @events == old @events + [Event { time: now, action }] }
+  claim if fails { self == old self }
+  claim if fails {
+    state_after(@board, @service_times, Event { time: now, action }) is none
+  }
+
+  event = Event { time: now, action }
+  play(edit @board, edit @service_times, event)
+  @events.push(event)
+}
+
+// Only a finished step is timed, since a miss or a hold says nothing of how long the work takes.
+fn play(edit board: Board, edit service_times: ServiceTimes, event: Event) {
+  finishing = if event.action is :finish(id) { board.counters.get(id) } else { none }
+  board.apply(event.action, event.time)
   if finishing is some(counter) and counter.call is some(call) {
-    @service_times.add(counter.step, now - call.since)
+    service_times.add(counter.step, event.time - call.since)
   }
 }
 

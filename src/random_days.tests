@@ -26,3 +26,12 @@ pub fn random_action(edit rng: random.Rng, board: Board) -> Action {
     else => :open_or_close(counter)
   }
 }
+
+// Mostly a short while, but it can be nothing, and now and then the clock is set back.
+pub fn random_pause(edit rng: random.Rng) -> Duration {
+  match rng.below(20) {
+    0 => -1h
+    1..=3 => 0s
+    else => 1us * rng.below(120_000_000)
+  }
+}

@@ -10,6 +10,11 @@ SavedDay is Json { is_saved = true }
 
 pub data Unreadable { reason: LogLine }
 
+// `save` writes such a file, and `load` gives the very same day back from it.
+spec fn is_file_of(bytes: [u8], day: Day) -> Bool {
+  json.spells(bytes, SavedDay { setup: day.setup, events: day.events })
+}
+
 fn file_for(folder: Path, date: Date) -> Path { "{folder}/{date.text()}.json" }
 
 // Two boards on one folder would issue the same numbers, so each holds this while it runs.
@@ -20,6 +25,12 @@ pub fn lock(folder: Path) -> io.Lock {
 
 // Returns none if nothing has been saved for that date.
 pub fn load(folder: Path, date: Date) -> Day? {
+  claim every day: Day {
+    if any io.read(_, _) returned bytes { is_file_of(bytes, day) } {
+      succeeds and result == some(day)
+    }
+  }
+
   bytes = io.read(file_for(folder, date)) catch e {
     if e.reason is :missing { return none }
     fail Unreadable { reason: "{e}" }
@@ -32,5 +43,8 @@ pub fn load(folder: Path, date: Date) -> Day? {
 }
 
 pub fn save(folder: Path, date: Date, day: Day) {
+  claim before io.save(_, bytes, _) { is_file_of(bytes, day) }
+  claim if succeeds { io.save returned _ }
+
   io.save(file_for(folder, date), json.encode(SavedDay { setup: day.setup, events: day.events }))
 }

@@ -1,0 +1,25 @@
+import random
+import system { FakeDisk }
+import ./random_days { random_action, random_pause, random_setup }
+
+with Fs, Disk, FileInfo, FileControl = FakeDisk.new()
+
+test "a day is loaded just as it was saved, undos included" (seed: Int) {
+  var rng = random.new(seed), now = Clock.now()
+  var day = Day.new(random_setup(edit rng))
+  date = time.date(now)
+  for _ in 0..10 {
+    for _ in 0..20 {
+      now += random_pause(edit rng)
+      if rng.chance(0.1) {
+        day.undo(now)
+      } else {
+        day.apply(random_action(edit rng, day.board), now) catch _ {}
+      }
+    }
+
+    _lock = lock("days")
+    save("days", date, day)
+    expect load("days", date) == day
+  }
+}
