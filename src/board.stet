@@ -68,6 +68,10 @@ pub fn Board.apply(edit self, action: Action, now: Moment) {
 
   claim rules.closed_counters_call_nobody(old @counters, @counters)
   claim rules.new_calls_start_at(old @counters, @counters, now)
+  claim if action is :repeat_call(id) and @counters.get(id)?.call is some(call) {
+    call.announced == now
+  }
+
   claim if succeeds {
     every counter in @counters { rules.keeps_nobody_waiting(counter, @tickets) }
   }

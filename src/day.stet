@@ -1,5 +1,8 @@
 // One day's work: the board, the events that led to it, and the service times that they show.
+part proofs/replay
+
 import ./board { Action, Board, Counter }
+import ./rules
 import ./service_times { ServiceTimes }
 import ./ticket { Step }
 
@@ -20,6 +23,7 @@ pub type Day {
 }
   // The setup and the events decide the rest, so they're all that has to be saved.
   claim outcome(@setup, @events) == some((@board, @service_times))
+  claim rules.kinds(@board.tickets) == rules.issued_kinds(@events)
 
 // Is none if one of the events is refused.
 spec fn outcome(setup: Setup, events: [Event]) -> (Board, ServiceTimes)? {
@@ -64,15 +68,6 @@ pub fn Day.replay(setup: Setup, events: [Event]) -> Day {
   day
 }
 
-proof fn every_start_has_an_outcome(setup: Setup, events: [Event], count: Int) {
-  require 0 <= count <= events.size
-  claim outcome(setup, events) is none or outcome(setup, events[..count]) is not none
-
-  if count < events.size {
-    every_start_has_an_outcome(setup, events[..events.size - 1], count)
-  }
-}
-
 pub fn Day.apply(edit self, action: Action, now: Moment) {
   claim @setup == old @setup
   claim if succeeds { @events == old @events + [Event { time: now, action }] }
@@ -103,20 +98,39 @@ pub fn Day.event_to_undo(self) -> Event? { @events.last_where(event => event.can
 
 // Plays the day again without that event, so the board's rules hold afterward too.
 pub fn Day.undo(edit self, now: Moment) {
+  claim @setup == old @setup
+  claim rules.takes_back_one_event(old @events, @events)
+  claim rules.kinds(@board.tickets) == rules.kinds(old @board.tickets)
+  claim rules.advances_nobody(old @board.tickets, @board.tickets)
+  claim rules.new_calls_start_at(old @board.counters, @board.counters, now)
+
   at = @events.find_last_where(event => event.can_be_undone()) else return
   shown = @board.counters
-  {
-    self = Day.replay(@setup, @events[..at] + @events[at + 1..])
-    @repeat_new_calls(shown, now)
-  } catch _ {
+  self = Day.replay(@setup, @events[..at] + @events[at + 1..]) catch _ {
     panic("the events that can't be undone are never refused")
   }
+
+  proof leaving_out_keeps_issues(old @events, at)
+  proof leaving_out_advances_nobody(old self, at, self)
+  @repeat_new_calls(shown, now)
 }
 
 // A replay dates its calls in the past, but the room only sees them now.
 fn Day.repeat_new_calls(edit self, shown: [Counter], now: Moment) {
-  for id, was in shown {
+  claim @setup == old @setup and rules.only_adds_repeats(old @events, @events)
+  claim rules.kinds(@board.tickets) == rules.kinds(old @board.tickets)
+  claim rules.advances_nobody(old @board.tickets, @board.tickets)
+  claim rules.new_calls_start_at(shown, @board.counters, now)
+
+  for id in 0..@board.counters.size {
+    invariant @setup == old @setup and rules.only_adds_repeats(old @events, @events)
+    invariant @board.counters.size == old @board.counters.size
+    invariant rules.kinds(@board.tickets) == rules.kinds(old @board.tickets)
+    invariant rules.advances_nobody(old @board.tickets, @board.tickets)
+    invariant rules.new_calls_start_at(shown, @board.counters[..id], now)
+
     call = @board.counters[id].call
-    if call is not none and call != was.call { @apply(:repeat_call(id), now) }
+    if call is none or call == shown.get(id)?.call { continue }
+    @apply(:repeat_call(id), now) catch _ { panic("a call can always be repeated") }
   }
 }

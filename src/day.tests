@@ -1,3 +1,6 @@
+import random
+import ./random_days { random_action, random_pause, random_setup }
+
 const opening = Moment.epoch() + 9h
 const walk_in = Action.issue(:walk_in)
 
@@ -13,4 +16,50 @@ test "a service that an undo brings back is timed from its first call" {
   undone.apply(:finish(0), opening + 16m)
   plain.apply(:finish(0), opening + 16m)
   expect undone.service_times == plain.service_times
+}
+
+// All that an undo should put back. It may announce a call again.
+fn Day.is_like(self, other: Day) -> Bool {
+  @board.tickets == other.board.tickets
+    and @service_times == other.service_times
+    and @board.counters.map(unannounced) == other.board.counters.map(unannounced)
+}
+
+fn unannounced(counter: Counter) -> (Bool, Size?, Moment?) {
+  (counter.is_open, counter.call?.ticket, counter.call?.since)
+}
+
+test "undos go back through the boards that there were" (seed: Int) {
+  var rng = random.new(seed), now = opening
+  var day = Day.new(random_setup(edit rng)), earlier = List<Day>()
+  for _ in 0..200 {
+    now += random_pause(edit rng)
+    if rng.chance(0.2) and earlier.pop() is some(expected) {
+      day.undo(now)
+      expect day.is_like(expected)
+      continue
+    }
+
+    before = day
+    action = random_action(edit rng, day.board)
+    day.apply(action, now) catch _ { continue }
+    if action is :issue(_) | :recall { earlier.clear() } else { earlier.push(before) }
+  }
+}
+
+test "undoing a whole day leaves every number at the first step" (seed: Int) {
+  var rng = random.new(seed), now = opening
+  var day = Day.new(random_setup(edit rng))
+  for _ in 0..200 {
+    now += random_pause(edit rng)
+    day.apply(random_action(edit rng, day.board), now) catch _ {}
+  }
+
+  kinds = day.board.tickets.map(ticket => ticket.kind)
+  while day.event_to_undo() is not none { day.undo(now) }
+  expect day.board.tickets.map(ticket => ticket.kind) == kinds
+  expect day.board.counters.all(counter => counter.is_open)
+  for ticket in day.board.tickets {
+    expect ticket.step == :documents and ticket.status is :waiting | :called(_)
+  }
 }

@@ -3,7 +3,8 @@
 part proofs/overtakes
 
 import ./board { Action, Board, Counter }
-import ./ticket { Ticket }
+import ./day { Event }
+import ./ticket { Kind, Ticket }
 
 pub spec fn no_number_is_at_two_counters(counters: [Counter]) -> Bool {
   every i, one in counters {
@@ -90,6 +91,12 @@ pub spec fn keeps_numbers(was: [Ticket], action: Action, now: [Ticket]) -> Bool 
   has_every_number and every id, ticket in was { now[id].kind == ticket.kind }
 }
 
+pub spec fn kinds(tickets: [Ticket]) -> [Kind] { tickets.map(ticket => ticket.kind) }
+
+pub spec fn issued_kinds(events: [Event]) -> [Kind] {
+  events.flat_map(event => if event.action is :issue(kind) { [kind] } else { [] })
+}
+
 spec fn steps_done(ticket: Ticket) -> Int {
   if ticket.status is :registered { return 3 }
   match ticket.step {
@@ -97,6 +104,14 @@ spec fn steps_done(ticket: Ticket) -> Int {
     :clerk => 1
     :signing => 2
   }
+}
+
+pub spec fn progress(tickets: [Ticket], id: Int) -> Int {
+  if 0 <= id < tickets.size { steps_done(tickets[id]) } else { 0 }
+}
+
+pub spec fn advances_nobody(was: [Ticket], now: [Ticket]) -> Bool {
+  every id in 0..now.size { progress(now, id) <= progress(was, id) }
 }
 
 // A family moves on by exactly one step when its counter finishes with it, and at no other time.
@@ -228,4 +243,21 @@ pub spec fn only_calls(was: [Ticket], now: [Ticket]) -> Bool {
       and (now[id].status == ticket.status
         or (ticket.status is :waiting and now[id].status is :called(_)))
   }
+}
+
+spec fn is_permanent(event: Event) -> Bool { event.action is :issue(_) | :recall | :repeat_call(_) }
+
+pub spec fn is_event_to_undo(events: [Event], at: Int) -> Bool {
+  0 <= at < events.size
+    and not is_permanent(events[at])
+    and every later in at + 1..events.size { is_permanent(events[later]) }
+}
+
+pub spec fn only_adds_repeats(was: [Event], now: [Event]) -> Bool {
+  was.is_prefix_of(now) and every at in was.size..now.size { now[at].action is :repeat_call(_) }
+}
+
+pub spec fn takes_back_one_event(was: [Event], now: [Event]) -> Bool {
+  at = was.find_last_where(event => not is_permanent(event)) else return now == was
+  only_adds_repeats(was[..at] + was[at + 1..], now)
 }
