@@ -5,6 +5,7 @@ import ./day { Day }
 import ./door { Advice }
 import ./forecast { Wait }
 import ./prompt { Prompt, parse_number }
+import ./rules
 import ./ticket { CounterId, Kind }
 
 // Nobody is served this quickly, so a counter's key that comes sooner is a slip.
@@ -33,6 +34,10 @@ pub type App {
   // Digits that run on from this moment weren't typed to free a counter that's on the screen.
   stray_digits_at: Moment? = none,
 }
+  // A change that left the revision alone would never be saved.
+  claim every method {
+    @revision > old @revision or (@revision == old @revision and @day == old @day)
+  }
 
 pub fn App.new(take day: Day, take zone: Zone, closing: Moment, now: Moment) -> App {
   App {
@@ -84,6 +89,9 @@ pub fn App.note_freeze(edit self, start: Moment, end: Moment) {
 
 // Does whatever is due by now. Call it every second or so.
 pub fn App.tick(edit self, now: Moment) {
+  claim rules.advances_nobody(old @day.board.tickets, @day.board.tickets)
+  claim rules.new_calls_start_at(old @day.board.counters, @day.board.counters, now)
+
   if @day.board.tickets.any(ticket => ticket.is_due_for_recall(now)) { _ = @act(:recall, now) }
   @look_ahead(now)
 }

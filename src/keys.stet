@@ -3,6 +3,7 @@ import extra/term_ui as ui
 import extra/tui
 import ./app { App }
 import ./prompt { NumberCommand }
+import ./rules
 
 pub type Digit = Int where 0 <= it <= 9
 
@@ -35,7 +36,34 @@ fn key_of(event: tui.Event) -> Key? {
   }
 }
 
+// The key of that family's own counter, with no question open and not within two seconds of its
+// call.
+spec fn is_key_to_finish(app: App, key: Key, now: Moment, id: Int) -> Bool {
+  app.prompt is none
+    and key is :digit(digit)
+    and app.day.board.counters.get(digit - 1)?.call is some(call)
+    and call.ticket == id
+    and (now - call.announced >= 2s or call.announced - now >= 2s)
+}
+
 pub fn press(edit app: App, key: Key, now: Moment) {
+  claim every id in 0..app.day.board.tickets.size {
+    rules.progress(app.day.board.tickets, id) <= rules.progress(old app.day.board.tickets, id)
+      or is_key_to_finish(old app, key, now, id)
+  }
+
+  claim rules.new_calls_start_at(old app.day.board.counters, app.day.board.counters, now)
+
+  // Whatever letter was meant to start a command, the digits after it aren't counters' keys.
+  claim if old app.prompt is none
+      and key is not :digit(1..=9) | :letter('w' | 'a') | :enter | :escape {
+    app.prompt is not none
+  }
+
+  claim if old app.prompt is some(:number(_, _) | :stray_key) and key is not :enter | :escape {
+    app.prompt is not none
+  }
+
   match (app.prompt, key) {
     (_, :escape) | (none | some(:stray_key), :enter) => app.cancel()
     (none, :digit(digit)) if digit > 0 => app.free_counter(digit - 1, now)

@@ -1,4 +1,5 @@
 // A Session runs the view with no terminal.
+import random
 import zone { Zone }
 import extra/tui
 import ./day { Day, Setup }
@@ -292,4 +293,43 @@ test "a call that an undo makes is highlighted" {
 test "an undo doesn't hold up a counter that it leaves alone" {
   var room = Room.busy()
   expect room.press("h12\ruy1").contains("Counter 1 has finished.")
+}
+
+test "Ctrl-L redraws the screen, and isn't a mistyped letter" {
+  expect screen_after("w\x0c1").contains("Counter 1 has finished.")
+}
+
+// What each counter's tile shows, on a screen that's too short for large digits.
+fn Room.tiles(edit self) -> List<Int?> {
+  screen = @render().text()
+  screen.lines()[2].replace("│", " ").words().map(face => face.to_int())
+}
+
+test "whatever is typed, a family moves on only after two seconds on its tile" (seed: Int) {
+  var rng = random.new(seed), room = Room.new()
+  room.session.resize((80, 14))
+  var tiles = room.tiles(), shown_since = List.filled(3, opening)
+  phrases = "w A 1 1 2 2 3 3 11 H1\r h2\r m3\r r1\r R2\r x3\r r3\r c1 C2 uy UY j1\r {escape}"
+  for _ in 0..60 {
+    _ = room.wait(1s * rng.below(3))
+    for key in (rng.choice(phrases.split(' ').list()) else panic("there are phrases")).chars {
+      was = room.app.day.board.tickets
+      _ = room.press("{key}")
+      for id, ticket in was {
+        after = room.app.day.board.tickets[id]
+        is_newly_done = after.status is :registered and ticket.status is not :registered
+        counter = Int(ticket.step)
+        if is_newly_done or Int(after.step) > counter {
+          expect "{key}" == "{counter + 1}" and tiles[counter] == id + 1
+          expect room.now - shown_since[counter] >= 2s
+        }
+      }
+
+      for counter, number in room.tiles() {
+        expect number == room.app.day.board.counters[counter].call.map(call => call.ticket + 1)
+        if number != tiles[counter] { shown_since[counter] = room.now }
+        tiles[counter] = number
+      }
+    }
+  }
 }
