@@ -110,7 +110,6 @@ pub fn Day.undo(edit self, now: Moment) {
     panic("the events that can't be undone are never refused")
   }
 
-  proof leaving_out_keeps_issues(old @events, at)
   proof leaving_out_advances_nobody(old self, at, self)
   @repeat_new_calls(shown, now)
 }

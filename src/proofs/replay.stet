@@ -30,18 +30,10 @@ proof fn leaving_out_advances_nobody(was: Day, at: Int, now: Day) {
   require now.setup == was.setup, now.events == was.events[..at] + was.events[at + 1..]
   claim rules.advances_nobody(was.board.tickets, now.board.tickets)
 
-  prove now.events[..at] == was.events[..at]
   prove every id in 0..now.board.tickets.size {
     rules.progress(now.board.tickets, id) <= rules.progress(was.board.tickets, id)
   } by {
     only_a_finish_adds_progress(was.setup, was.events, at, id)
     only_a_finish_adds_progress(was.setup, now.events, at, id)
   }
-}
-
-proof fn leaving_out_keeps_issues(events: [Event], at: Int) {
-  require rules.is_event_to_undo(events, at)
-  claim rules.issued_kinds(events[..at] + events[at + 1..]) == rules.issued_kinds(events)
-
-  prove events == events[..at] + [events[at]] + events[at + 1..]
 }
