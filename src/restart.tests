@@ -129,3 +129,18 @@ test "a slow save doesn't let a doubled key through" with scenarios {
     expect switch_off(board) == 0
   })
 }
+
+test "after a power cut, the counters and the queues are drawn as they were" with scenarios {
+  changes = each("", "c1uy", "h1\rm2\rx3\r", "h1\ruy", "c2h2\rr2\rwuy", "x1\rx2\rauyuy")
+  scenarios.run(main.main, autostart: false, () => {
+    before = switch_on("--save days")
+    press(before, "wwwa{changes}q", "Switch the board off?")
+    move_clock(10s)
+    press(before, "n", "q quit")
+    drawn = screen(before).cut_text("Door:").0
+    power_loss()
+    after = switch_on("--save days")
+    expect screen(after).cut_text("Door:").0 == drawn
+    expect switch_off(after) == 0
+  })
+}

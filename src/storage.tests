@@ -23,3 +23,9 @@ test "a day is loaded just as it was saved, undos included" (seed: Int) {
     expect load("days", date) == day
   }
 }
+
+test "a file that can't be read doesn't start the day again at number 1" {
+  date = time.date(Clock.now())
+  io.make_folders(file_for("days", date))
+  expect load("days", date) fails Unreadable { .. }
+}

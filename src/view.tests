@@ -333,3 +333,7 @@ test "whatever is typed, a family moves on only after two seconds on its tile" (
     }
   }
 }
+
+test "Enter before the number leaves the question open" {
+  expect screen_after("wh\r1\r").contains("1 place held")
+}

@@ -40,4 +40,5 @@ fn run_board(keys: Str, expected: Str) {
 fn main() {
   run_board("wwwa".repeat(75), "Documents queue: 298")
   run_board("w", "Number 301 is issued")
+  run_board("H12\r", "Number 12's place is held")
 }
