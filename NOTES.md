@@ -4,6 +4,8 @@
 - Is the overtaking limit for a whole visit, or for each step? It's for the whole visit, which is the safer reading for walk-ins.
 - Should the board know the times of appointments? It doesn't. The door attendant decides who has one, and their seniority starts when they get a number.
 - Does a held place last overnight? It doesn't. Each day starts empty, at number 1.
+- If two counters call an appointment and an earlier walk-in at the same moment, was the walk-in overtaken? It counts as overtaken if the appointment got the lower counter, which is the safer reading for walk-ins.
+- How accurate must the ranges and the door's warning be? The spec gives no figure, so they don't yet allow for appointments that haven't arrived.
 
 ## Rules that must always hold
 1. My number is never called to two counters at once.
@@ -28,5 +30,5 @@
 - Estimates suppose that nobody else arrives, that held places stay held and that closed counters stay closed. A number whose step has no open counter shows "paused".
 - The day changes with the local date. A key that's pressed as it changes is dropped, since it was meant for the old board.
 - A resumed day keeps the counters and the overtaking limit that it began with. A new closing time applies at once.
-- If a save fails, the board carries on, shows NOT SAVED and keeps trying.
+- If a save fails, the board carries on, shows NOT SAVED and keeps trying. If it still fails at quitting or at midnight, the program ends with an error.
 - The board won't start on a damaged file for today, or on a folder that another board is using. It never removes an old day's file.

@@ -25,21 +25,50 @@ Use a terminal of 80 by 24 or more. The digits grow with the screen, a new call 
 | Esc | Cancels a question. |
 | `q`, then `y` | Quits. |
 
+Capitals work too. Any other key may be a mistyped command, so it pauses the counters' keys until Enter or Esc.
+
 ## What's proved
 
-These hold for every action on a day's queue. The claims are in src/board.stet, and their terms are in src/rules.stet.
+**The queue,** for every action and every layout of counters. The claims are in src/board.stet, and their terms are in src/rules.stet.
 
 - A number is never at two counters at once.
 - A family is only called for its next step. It moves on by one step when its counter finishes with it, and at no other time.
 - Nobody is called ahead of a lower number that's waiting for the same step, except an appointment ahead of a walk-in. A returning family keeps its number and its step, and so its seniority.
-- Later appointments are called ahead of a waiting walk-in no more than the set number of times in its whole visit.
+- Later appointments are called ahead of a waiting walk-in no more than the set number of times in its whole visit. Its count rises by one for each of them, and for no other reason.
+- A walk-in is called while an appointment waits for that step only if some walk-in ahead of the appointment has reached that limit.
 - Nobody waits in line while an open counter for their step is free.
+- A closed counter calls no new number, and a counter opens or closes just when it's asked to.
 - No number is dropped or given out twice, and a family only leaves the line by being called or by an action that names it.
 - A number can always be issued, a busy counter can always finish, and a family that's away can always return. A refused action changes nothing.
 
+**Undo,** in src/day.stet.
+
+- The board is always the one that the day's events give. An undo takes out just the staff's latest action, other than issuing a number. So the rules above hold for the day without that action: an overtake that's undone no longer counts.
+- It keeps every issued number and its kind, and moves nobody on to a later step.
+- A call that it makes or brings back counts as made at that moment.
+
+**The keys,** in src/keys.stet. The proof starts once the terminal's input has been turned into a key, and goes by the clock that it's given.
+
+- Only the key of its own counter moves a family on, and only with no question open and not within two seconds of the call. Time passing moves nobody on.
+- Any letter but `w` and `a` that's typed with no question open stops the digits after it from freeing counters. A question about a number stays open at least until Enter or Esc.
+
+**Saving,** in src/storage.stet. If loading reads the bytes that saving wrote, it gives exactly the same day: the queue, the counters, the service times and what can be undone. The proof stops at the disk.
+
+None of the proofs rules out a panic. That the events left after an undo can all be played again is checked at run time, and tested.
+
 ## What's only tested
 
-- That appointments do go first when they may, that closed counters call nobody, and when missed numbers are recalled. The queue is compared with a plain model over 200 random days.
-- The ranges and the door's warning. In a simulated busy room with no new arrivals, at least 80% of the ranges shown turn out right. Appointments that arrive later, and families that return, can lengthen a wait.
-- The options, the screen and the keys, including the refusal of a counter's key that's pressed twice.
-- Undo, saving and the start of a new day, with power cuts and a full disk. Undo and loading replay the day through the proved queue, but which events they replay is only tested.
+- When missed numbers are recalled or held. The queue is compared with a plain model over random days, for all 84 layouts that the options allow.
+- The options and the screen, that each key does its job, and that capitals work. So is the refusal of a counter's key that's held down, runs on from `c` or is delayed by a slow save.
+- That each change is saved in the right day's file before it's drawn, and the start of a new day. The tests include power cuts and a full disk.
+- The ranges and the door's warning, in simulated registries. In a busy room with no new arrivals, at least 80% of the ranges shown turn out right.
+
+Four offices are also played for ten whole days each, with arrivals, appointments, held places and missed calls. The estimates lean toward being too hopeful there, since they don't foresee appointments or families that step out or return.
+
+| Over whole days | Measured | The test requires |
+|-|-|-|
+| Ranges that turn out right | 63% to 74% | 60% or more |
+| Ranges that are overrun by more than ten minutes | 1% to 11% | under 12% |
+| Families that finish after closing who had been warned | 74% to 82% | 70% or more |
+| Warned families that do finish after closing | 94% to 100% | 90% or more |
+| Families that weren't warned, but finish after closing | 3% to 6% | under 7% |
