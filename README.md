@@ -34,7 +34,7 @@ Capitals work too. Any other key may be a mistyped command, so it pauses the cou
 - A number is never at two counters at once.
 - A family is only called for its next step. It moves on by one step when its counter finishes with it, and at no other time.
 - Nobody is called ahead of a lower number that's waiting for the same step, except an appointment ahead of a walk-in. A returning family keeps its number and its step, and so its seniority.
-- Later appointments are called ahead of a waiting walk-in no more than the set number of times in its whole visit. Its count rises by one for each of them, and for no other reason.
+- Later appointments are called ahead of a waiting walk-in no more than the set number of times in its whole visit. Its count rises by one for each later appointment that's called before it, and for no other reason. Counters that call at the same moment do so in the order of their numbers.
 - A walk-in is called while an appointment waits for that step only if some walk-in ahead of the appointment has reached that limit.
 - Nobody waits in line while an open counter for their step is free.
 - A closed counter calls no new number, and a counter opens or closes just when it's asked to.
