@@ -8,13 +8,15 @@ import ./ticket { Step }
 const opening = Moment.epoch() + 9h
 const escape = "\x1b"
 
-// A registry with one counter for each step.
 type Room { app: App, session: ui.Session, now: Moment }
 
-fn Room.new() -> Room {
+// A registry with one counter for each step.
+fn Room.new() -> Room { Room.with_counters(Step.all) }
+
+fn Room.with_counters(counters: [Step]) -> Room {
   Room {
     app: App.new(
-      Day.new(Setup { counters: Step.all, max_overtakes: 2 }),
+      Day.new(Setup { counters, max_overtakes: 2 }),
       Zone.new_utc(),
       opening + 7h,
       opening,
@@ -336,4 +338,21 @@ test "whatever is typed, a family moves on only after two seconds on its tile" (
 
 test "Enter before the number leaves the question open" {
   expect screen_after("wh\r1\r").contains("1 place held")
+}
+
+test "an undo at one counter doesn't swap the family that another is serving" {
+  // Counter 1 is freed or closed by mistake, and a newcomer is then called to counter 2.
+  var room = Room.with_counters([:documents, :documents, :clerk, :signing])
+  for typed in each(["w", "1ww"], ["c1", "ww"]) {
+    _ = room.press(typed)
+    _ = room.wait(1m)
+  }
+
+  served = room.app.day.board.counters[1].call?.ticket else panic("counter 2 is busy")
+  _ = room.press("uy")
+  _ = room.wait(1m)
+  var expected = room.steps()
+  expected[served] = :clerk
+  _ = room.press("2")
+  expect room.steps() == expected
 }
