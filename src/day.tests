@@ -63,3 +63,26 @@ test "undoing a whole day leaves every number at the first step" (seed: Int) {
     expect ticket.step == :documents and ticket.status is :waiting | :called(_)
   }
 }
+
+test "a counter that an action left alone keeps its family when that's undone" (seed: Int) {
+  var rng = random.new(seed), now = opening
+  var day = Day.new(random_setup(edit rng))
+
+  // The counters just before and just after the latest action that can be undone.
+  var before = day.board.counters, after = day.board.counters
+  for _ in 0..100 {
+    now += random_pause(edit rng)
+    counters = day.board.counters
+    action = random_action(edit rng, day.board)
+    day.apply(action, now) catch _ { continue }
+    if action is not :issue(_) | :recall { (before, after) = (counters, day.board.counters) }
+
+    var undone = copy day
+    undone.undo(now)
+    for id, counter in day.board.counters {
+      if counter.call is some(call) and before[id] == after[id] {
+        expect undone.board.counters[id].call?.ticket == call.ticket
+      }
+    }
+  }
+}
