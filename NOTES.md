@@ -23,6 +23,7 @@
 - A key that does nothing may be a mistyped command, so the digits after it free no counter until Enter or Esc is pressed, or another question has been closed. The letters still work.
 - A counter's key is refused within two seconds of its call, and while the key is held down.
 - So are digits that run on from the answer to `c`, less than 0.7 s apart, and those that are typed while a change takes that long to save.
+- An undo is refused if it would take a family from a counter that the undone action left alone. That can only happen once a newcomer or a recalled number has been called since.
 - A call that an undo makes or brings back is a new call: it's yellow, and its counter's key is refused for two seconds. Its service is timed as if the wrong key had never been pressed.
 - The door's warning is advice. A number can still be issued, and counters keep calling after closing time.
 - A range is the time until the number's next call. Its ends use the means of the quicker and the slower half of each step's last ten services, and the door's warning uses the mean of all ten. The longest counts as no more than three times the second longest.

@@ -21,7 +21,7 @@ Use a terminal of 80 by 24 or more. The digits grow with the screen, a new call 
 | `x`, number, Enter | Takes a family that has gone home off the screen. |
 | `r`, number, Enter | That family has returned, after any of those three. |
 | `c`, counter | Closes a counter once its family is done, or opens it again. |
-| `u`, then `y` | Undoes the latest action, and can be repeated. It never takes back an issued number. |
+| `u`, then `y` | Undoes the latest action, and can be repeated. It never takes back an issued number, or takes a family from a counter that had no part in that action. |
 | Esc | Cancels a question. |
 | `q`, then `y` | Quits. |
 
@@ -46,6 +46,9 @@ Capitals work too. Any other key may be a mistyped command, so it pauses the cou
 - The board is always the one that the day's events give. An undo takes out just the staff's latest action, other than issuing a number. So the rules above hold for the day without that action: an overtake that's undone no longer counts.
 - It keeps every issued number and its kind, and moves nobody on to a later step.
 - A call that it makes or brings back counts as made at that moment.
+- An action can always be undone if nothing has happened since. A refused undo changes nothing.
+
+That an undo takes no family from a counter that the action left alone is checked on every undo, and tested over random days.
 
 **The keys,** in src/keys.stet. The proof starts once the terminal's input has been turned into a key, and goes by the clock that it's given.
 

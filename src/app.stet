@@ -145,9 +145,12 @@ pub fn App.ask_to_undo(edit self) {
 }
 
 pub fn App.undo(edit self, now: Moment) {
-  @day.undo(now)
-  @revision += 1
   @prompt = none
+  @day.undo(now) catch e {
+    return @refuse("It's too late to undo that. Counter {e.counter + 1} would lose its family.")
+  }
+
+  @revision += 1
   @notice = :done("That's undone. Check which number each counter has.")
   @look_ahead(now)
 }

@@ -4,7 +4,7 @@ part proofs/replay
 import ./board { Action, Board, Counter }
 import ./rules
 import ./service_times { ServiceTimes }
-import ./ticket { Step }
+import ./ticket { CounterId, Step }
 
 // Each counter has one of the keys 1 to 9.
 pub const max_counters = 9
@@ -96,22 +96,52 @@ fn Event.can_be_undone(self) -> Bool { not (@action is :issue(_) | :recall | :re
 
 pub fn Day.event_to_undo(self) -> Event? { @events.last_where(event => event.can_be_undone()) }
 
+pub data WouldDisturb { counter: CounterId }
+
 // Plays the day again without that event, so the board's rules hold afterward too.
 pub fn Day.undo(edit self, now: Moment) {
   claim @setup == old @setup
-  claim rules.takes_back_one_event(old @events, @events)
+  claim if rules.is_event_to_undo(old @events, old @events.size - 1) { succeeds }
+  claim if fails { self == old self }
+  claim if succeeds { rules.takes_back_one_event(old @events, @events) }
   claim rules.kinds(@board.tickets) == rules.kinds(old @board.tickets)
   claim rules.advances_nobody(old @board.tickets, @board.tickets)
   claim rules.new_calls_start_at(old @board.counters, @board.counters, now)
 
   at = @events.find_last_where(event => event.can_be_undone()) else return
   shown = @board.counters
-  self = Day.replay(@setup, @events[..at] + @events[at + 1..]) catch _ {
-    panic("the events that can't be undone are never refused")
-  }
-
+  undone = @without_event(at)
+  if @disturbed_counter(at, undone.board) is some(counter) { fail WouldDisturb { counter } }
+  self = undone
   proof leaving_out_advances_nobody(old self, at, self)
   @repeat_new_calls(shown, now)
+}
+
+fn Day.without_event(self, at: Size) -> Day {
+  Day.replay(@setup, @events[..at] + @events[at + 1..]) catch _ {
+    panic("the events that can't be undone are never refused")
+  }
+}
+
+// A replay deals out afresh the calls that came after the event. If that swapped the family of a
+// counter that had no part in it, its next key would send on a family that it hasn't seen.
+fn Day.disturbed_counter(self, at: Size, undone: Board) -> CounterId? {
+  before = @counters_after(at)
+  after = @counters_after(at + 1)
+  for id, counter in @board.counters {
+    call = counter.call else continue
+    if before[id] == after[id] and undone.counters[id].call?.ticket != call.ticket { return id }
+  }
+
+  none
+}
+
+fn Day.counters_after(self, event_count: Size) -> List<Counter> {
+  earlier = Day.replay(@setup, @events[..event_count]) catch _ {
+    panic("these events have been played before")
+  }
+
+  earlier.board.counters
 }
 
 // A replay dates its calls in the past, but the room only sees them now.

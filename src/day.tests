@@ -56,7 +56,11 @@ test "undoing a whole day leaves every number at the first step" (seed: Int) {
   }
 
   kinds = day.board.tickets.map(ticket => ticket.kind)
-  while day.event_to_undo() is not none { day.undo(now) }
+  while day.events.find_last_where(event => event.can_be_undone()) is some(at) {
+    // The event goes even if its undo is refused, so that the earlier ones are reached.
+    day.undo(now) catch _ { day = day.without_event(at) }
+  }
+
   expect day.board.tickets.map(ticket => ticket.kind) == kinds
   expect day.board.counters.all(counter => counter.is_open)
   for ticket in day.board.tickets {
@@ -78,7 +82,8 @@ test "a counter that an action left alone keeps its family when that's undone" (
     if action is not :issue(_) | :recall { (before, after) = (counters, day.board.counters) }
 
     var undone = copy day
-    undone.undo(now)
+    has_called_since = day.board.counters != after
+    undone.undo(now) catch _ { expect has_called_since }
     for id, counter in day.board.counters {
       if counter.call is some(call) and before[id] == after[id] {
         expect undone.board.counters[id].call?.ticket == call.ticket

@@ -12,7 +12,7 @@ test "a day is loaded just as it was saved, undos included" (seed: Int) {
     for _ in 0..20 {
       now += random_pause(edit rng)
       if rng.chance(0.1) {
-        day.undo(now)
+        day.undo(now) catch _ {}
       } else {
         day.apply(random_action(edit rng, day.board), now) catch _ {}
       }

@@ -349,10 +349,21 @@ test "an undo at one counter doesn't swap the family that another is serving" {
   }
 
   served = room.app.day.board.counters[1].call?.ticket else panic("counter 2 is busy")
-  _ = room.press("uy")
+  expect room.press("uy").contains("Counter 2 would lose its family.")
   _ = room.wait(1m)
   var expected = room.steps()
   expected[served] = :clerk
   _ = room.press("2")
   expect room.steps() == expected
+}
+
+test "a newcomer's call doesn't stop an undo that disturbs no other counter" {
+  // Number 3 is called to the counter that was freed by mistake, and then waits or takes a free
+  // one.
+  (slip, serving) = each(("1", [0, 1]), ("21", [0, 2]))
+  var room = Room.with_counters([:documents, :documents, :clerk, :signing])
+  _ = room.press("ww")
+  _ = room.wait(1m)
+  expect room.press("{slip}wuy").contains("That's undone.")
+  expect room.app.day.board.counters[..2].filter_map(counter => counter.call?.ticket) == serving
 }
