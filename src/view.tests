@@ -367,3 +367,23 @@ test "a newcomer's call doesn't stop an undo that disturbs no other counter" {
   expect room.press("{slip}wuy").contains("That's undone.")
   expect room.app.day.board.counters[..2].filter_map(counter => counter.call?.ticket) == serving
 }
+
+// Repeats the key for three seconds, as a keyboard does while it's held down.
+fn Room.hold_down(edit self, key: Str) {
+  for _ in 0..30 {
+    _ = @press(key)
+    _ = @wait(100ms)
+  }
+}
+
+test "a key that's held down is still refused after someone else's keys" {
+  // Another keypad frees its own counter, or holds a place.
+  var room = Room.busy()
+  room.hold_down("1")
+  for key in each("3", "h12\r").chars {
+    _ = room.press("{key}")
+    room.hold_down("1")
+  }
+
+  expect room.app.day.board.counters[0].call?.ticket == 3
+}
