@@ -387,3 +387,17 @@ test "a key that's held down is still refused after someone else's keys" {
 
   expect room.app.day.board.counters[0].call?.ticket == 3
 }
+
+test "whatever else is typed, a key that's held down frees its counter just once" (seed: Int) {
+  var rng = random.new(seed), room = Room.busy()
+  held = rng.below(3)
+  first_event = room.app.day.events.size
+  others = "123456wmhrxcjqn\r\r{escape}{escape}".replace("{held + 1}", "").char_list()
+  for _ in 0..40 {
+    _ = room.press("{held + 1}")
+    if rng.chance(0.3) { _ = room.press("{others[rng.below(others.size)]}") }
+    _ = room.wait(1ms * rng.between(30, 699))
+  }
+
+  expect room.app.day.events[first_event..].count(event => event.action == :finish(held)) == 1
+}
