@@ -14,8 +14,6 @@ const min_service_time = 2s
 // A key that's held down repeats at least this often.
 const key_repeat_time = 700ms
 
-data Press { counter: CounterId, time: Moment }
-
 // The answer to the last key.
 pub type Notice = quiet | done(Text) | refused(Text)
 
@@ -30,7 +28,7 @@ pub type App {
   // Goes up with each change to the day.
   pub readonly revision: Size = 0,
   pub save_problem: Text? = none,
-  last_press: Press? = none,
+  last_presses: Map<CounterId, Moment> = Map(),
   // Digits that run on from this moment weren't typed to free a counter that's on the screen.
   stray_digits_at: Moment? = none,
 }
@@ -56,7 +54,7 @@ pub fn App.free_counter(edit self, counter: CounterId, now: Moment) {
   is_stray = @stray_digits_at is some(time) and is_within(key_repeat_time, time, now)
   is_slip = is_stray or @has_just_called(counter, now) or @is_key_repeat(counter, now)
   if is_stray { @stray_digits_at = now }
-  @last_press = Press { counter, time: now }
+  @last_presses[counter] = now
   if is_slip {
     return @refuse(
       "Too quick. If counter {counter + 1} has finished, wait a moment and press again."
@@ -72,9 +70,12 @@ fn App.has_just_called(self, counter: CounterId, now: Moment) -> Bool {
 }
 
 fn App.is_key_repeat(self, counter: CounterId, now: Moment) -> Bool {
-  @last_press is some(last)
-    and last.counter == counter
-    and is_within(key_repeat_time, last.time, now)
+  @last_presses.get(counter) is some(time) and is_within(key_repeat_time, time, now)
+}
+
+// A key that stays down while a question is open mustn't seem new when the question closes.
+pub fn App.note_key_in_question(edit self, counter: CounterId, now: Moment) {
+  if @is_key_repeat(counter, now) { @last_presses[counter] = now }
 }
 
 // Either time may be the later, since the clock can be corrected between two keys.

@@ -64,6 +64,10 @@ pub fn press(edit app: App, key: Key, now: Moment) {
     app.prompt is not none
   }
 
+  if app.prompt is not none and key is :digit(digit) and digit > 0 {
+    app.note_key_in_question(digit - 1, now)
+  }
+
   match (app.prompt, key) {
     (_, :escape) | (none | some(:stray_key), :enter) => app.cancel()
     (none, :digit(digit)) if digit > 0 => app.free_counter(digit - 1, now)
