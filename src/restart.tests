@@ -1,4 +1,5 @@
 // These tests run the real main on a simulated machine, whose clock and power they control.
+import tasks
 import time
 import extra/tui
 import server/scenarios {
@@ -142,5 +143,28 @@ test "after a power cut, the counters and the queues are drawn as they were" wit
     after = switch_on("--save days")
     expect screen(after).cut_text("Door:").0 == drawn
     expect switch_off(after) == 0
+  })
+}
+
+// Repeats the key, as a keyboard does while it's held down.
+fn hold_down(board: HostProcess, key: Str, length: Duration) {
+  for _ in 0..length / 200ms {
+    board.type_text(key)
+    _ = tasks.sleep(200ms)
+  }
+}
+
+test "a slow retry of a save doesn't let a held key through" with scenarios {
+  scenarios.run(main.main, autostart: false, () => {
+    board = switch_on("--save days --documents 1")
+    press(board, "wwww", "Documents queue: 3")
+    move_clock(1m)
+    set_disk_fault(:full)
+    hold_down(board, "1", 3s)
+    set_disk_fault(:slow(1s))
+    hold_down(board, "1", 6s)
+    press(board, "q", "Switch the board off?")
+    expect screen(board).contains("Documents queue: 2")
+    expect switch_off(board) == 0
   })
 }
