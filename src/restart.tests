@@ -1,4 +1,5 @@
 // These tests run the real main on a simulated machine, whose clock and power they control.
+import random
 import tasks
 import time
 import extra/tui
@@ -166,5 +167,27 @@ test "a slow retry of a save doesn't let a held key through" with scenarios {
     press(board, "q", "Switch the board off?")
     expect screen(board).contains("Documents queue: 2")
     expect switch_off(board) == 0
+  })
+}
+
+test "however the disk delays it, a held key frees its counter just once" with scenarios {
+  seed = each(0..12)
+  scenarios.run(main.main, autostart: false, () => {
+    var rng = random.new(seed)
+    board = switch_on("--save days --documents 1")
+    press(board, "wwww", "Documents queue: 3")
+    move_clock(1m)
+    press(board, "1", "Documents queue: 2")
+    for _ in 0..6 {
+      delay = 1ms * rng.between(1, if rng.chance(0.5) { 300 } else { 1500 })
+      set_disk_fault(if rng.chance(0.3) { :full } else { :slow(delay) }, optional: true)
+      board.type_text("w".repeat(rng.below(4)))
+      hold_down(board, "1", 2s)
+    }
+
+    set_disk_fault(:ok)
+    _ = tasks.sleep(5s)
+    expect switch_off(board) == 0
+    expect read_file("days/{time.date(Clock.now())}.json")?.count("finish") == 1
   })
 }
