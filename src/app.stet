@@ -83,8 +83,14 @@ fn is_within(limit: Duration, one: Moment, other: Moment) -> Bool {
   one - other < limit and other - one < limit
 }
 
-// Keys that pile up while the screen is frozen arrive late, so a doubled one would seem to be new.
-pub fn App.note_freeze(edit self, start: Moment, end: Moment) {
+// Keys that pile up while the screen is frozen arrive late, so that time isn't a gap between them.
+pub fn App.note_freeze(edit self, length: Duration) {
+  for _, edit time in @last_presses { time += length }
+  if edit @stray_digits_at is some(time) { time += length }
+}
+
+// A digit that was typed before a change could be drawn wasn't meant for the calls that it made.
+pub fn App.note_change(edit self, start: Moment, end: Moment) {
   if end - start >= key_repeat_time { @stray_digits_at = end }
 }
 

@@ -38,6 +38,9 @@ fn Options.counters(self) -> List<Step> {
 // How long the program has to finish after a signal such as SIGTERM.
 const time_to_stop = 5s
 
+// Frozen time isn't a gap between keys, so retries with no pause would keep the keys refused.
+const min_pause_before_retry = 1s
+
 // Esc and a quick second key are two keys here, and not Alt.
 const screen_options = ui.Options { uses_mouse: false, uses_alt: false }
 
@@ -49,6 +52,7 @@ type State {
   date: Date,
   folder: Path?,
   saved_revision: Size = 0,
+  save_failed_at: MonotonicTime? = none,
   is_day_over: Bool = false,
 }
 
@@ -115,10 +119,15 @@ fn save_changes(edit state: State) {
 // A change is saved before it's drawn. Families can't wait for a full disk, so after a failure the
 // board carries on, says so and keeps trying.
 fn autosave(edit state: State) {
-  is_time_to_retry = ui.every("retry", 2s)
+  has_just_failed = state.save_failed_at is some(failed_at)
+    and Clock.monotonic() - failed_at < min_pause_before_retry
+  is_time_to_retry = ui.every("retry", 2s) and not has_just_failed
   if ui.has_changed("revision", "{state.app.revision}") or is_time_to_retry {
     state.app.save_problem = none
-    save_changes(edit state) catch e { state.app.save_problem = "{e}" }
+    save_changes(edit state) catch e {
+      state.app.save_problem = "{e}"
+      state.save_failed_at = Clock.monotonic()
+    }
   }
 }
 
@@ -148,7 +157,9 @@ fn show(edit state: State) {
   revision = state.app.revision
   view.show(edit state.app, now)
   autosave(edit state)
-  if state.app.revision != revision { state.app.note_freeze(now, Clock.now()) }
+  end = Clock.now()
+  state.app.note_freeze(end - now)
+  if state.app.revision != revision { state.app.note_change(now, end) }
 }
 
 // If a change of the clocks leaves a choice, this takes the later time.

@@ -4,8 +4,8 @@ import tasks
 import time
 import extra/tui
 import server/scenarios {
-  HostProcess, becomes_true, move_clock, power_loss, read_file, run_command, set_disk_fault,
-  start_command, write_file,
+  HostProcess, becomes_true, main_host, move_clock, power_loss, read_file, run_command,
+  set_disk_fault, start_command, write_file,
 }
 import ./main
 
@@ -189,5 +189,21 @@ test "however the disk delays it, a held key frees its counter just once" with s
     _ = tasks.sleep(5s)
     expect switch_off(board) == 0
     expect read_file("days/{time.date(Clock.now())}.json")?.count("finish") == 1
+  })
+}
+
+test "a disk that keeps failing slowly doesn't lock the counters' keys" with scenarios {
+  scenarios.run(main.main, autostart: false, () => {
+    board = switch_on("--save days --documents 1")
+    press(board, "wwww", "Documents queue: 3")
+    set_disk_fault(:slow(2.5s))
+    main_host().edit_disk(disk => { disk.failing_syncs = 1000 })
+    for waiting in [2, 1, 0] {
+      _ = tasks.sleep(20s)
+      board.type_text("1")
+      expect becomes_true(20s, () => screen(board).contains("Documents queue: {waiting}"))
+    }
+
+    expect screen(board).contains("NOT SAVED")
   })
 }
