@@ -401,3 +401,10 @@ test "whatever else is typed, a key that's held down frees its counter just once
 
   expect room.app.day.events[first_event..].count(event => event.action == :finish(held)) == 1
 }
+
+test "the number after a key that the terminal library doesn't know frees no counter" {
+  // This is the keypad's 5, with Num Lock off.
+  var room = Room.busy()
+  _ = room.press("\x1b[E12\r")
+  expect room.steps() == Room.busy().steps()
+}
