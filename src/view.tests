@@ -408,3 +408,10 @@ test "the number after a key that the terminal library doesn't know frees no cou
   _ = room.press("\x1b[E12\r")
   expect room.steps() == Room.busy().steps()
 }
+
+test "every special key pauses the counters' keys, whatever a terminal sends for it" {
+  numbered = List.filled_by(40, code => "[{code + 1}~")
+  lettered = "ABCDEFGHPQRS".char_list().flat_map(code => ["[{code}", "O{code}", "[1;5{code}"])
+  var room = Room.new()
+  expect room.press("{escape}{each(numbered + lettered)}").contains("That key did nothing.")
+}
