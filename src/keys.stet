@@ -19,7 +19,7 @@ pub fn listen(edit app: App, now: Moment) {
   })
 }
 
-// Returns none for what the terminal library handles: Ctrl-C, Ctrl-L and Ctrl-Z.
+// Returns none for what isn't a key, and for Ctrl-C, Ctrl-L and Ctrl-Z, which the library handles.
 fn key_of(event: tui.Event) -> Key? {
   match event {
     :key(:char('c' | 'l' | 'z'), :ctrl) => none
@@ -31,8 +31,8 @@ fn key_of(event: tui.Event) -> Key? {
     :key(:enter, _) => :enter
     :key(:backspace, _) => :backspace
     :key(:escape, _) => :escape
-    :key(_, _) => :other
-    else => none
+    :key(_, _) | :unknown(_) => :other
+    :mouse(_) | :paste(_) | :focus_gained | :focus_lost | :answer(_, _) => none
   }
 }
 
