@@ -93,3 +93,10 @@ test "in a busy room, most calls come within the range that was shown" {
   expect hits * 100 >= total * 80
   expect widths < waited  // Ranges that said nothing would always be right.
 }
+
+test "an hour's wait for a closed counter isn't a service, if an undo opens it" {
+  var day = day_after([:open_or_close(0), walk_in, walk_in, walk_in])
+  day.undo(opening + 1h)
+  day.apply(:finish(0), opening + 64m)
+  expect ranges(day, opening + 64m)[2] == (2, 6)
+}
