@@ -91,3 +91,38 @@ test "a counter that an action left alone keeps its family when that's undone" (
     }
   }
 }
+
+test "a service is only ever timed by how long its number was on the tile" (seed: Int) {
+  var rng = random.new(seed), now = opening
+  var day = Day.new(random_setup(edit rng))
+
+  // For each counter, when its call was shown and whether an undo showed it.
+  var shown = List.filled(max_counters, (opening, false))
+  for _ in 0..200 {
+    now += random_pause(edit rng)
+    before = day
+    if rng.chance(0.2) {
+      day.undo(now) catch _ { continue }
+      note_new_calls(edit shown, before, day, (now, true))
+      continue
+    }
+
+    action = random_action(edit rng, day.board)
+    day.apply(action, now) catch _ { continue }
+    var expected = copy before.service_times
+    if action is :finish(id) {
+      (since, is_from_undo) = shown[id]
+      is_left_out = is_from_undo and day.service_times == expected
+      if not is_left_out { expected.add(day.board.counters[id].step, now - since) }
+    }
+
+    expect day.service_times == expected
+    note_new_calls(edit shown, before, day, (now, false))
+  }
+}
+
+fn note_new_calls(edit shown: List<(Moment, Bool)>, was: Day, day: Day, note: (Moment, Bool)) {
+  for id, counter in day.board.counters {
+    if counter.call != was.board.counters[id].call { shown[id] = note }
+  }
+}
