@@ -82,10 +82,11 @@ pub fn Day.apply(edit self, action: Action, now: Moment) {
 }
 
 // Only a finished step is timed, since a miss or a hold says nothing of how long the work takes.
+// Nor does a call that an undo has repeated, since its family may not have been there from `since`.
 fn play(edit board: Board, edit service_times: ServiceTimes, event: Event) {
   finishing = if event.action is :finish(id) { board.counters.get(id) } else { none }
   board.apply(event.action, event.time)
-  if finishing is some(counter) and counter.call is some(call) {
+  if finishing is some(counter) and counter.call is some(call) and call.announced == call.since {
     service_times.add(counter.step, event.time - call.since)
   }
 }

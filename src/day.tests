@@ -10,12 +10,11 @@ fn day_after(actions: [Action]) -> Day {
   day
 }
 
-test "a service that an undo brings back is timed from its first call" {
-  var undone = day_after([walk_in, :hold(0)]), plain = day_after([walk_in])
+test "a service that an undo brings back isn't timed" {
+  var undone = day_after([walk_in, :hold(0)])
   undone.undo(opening + 15m)
   undone.apply(:finish(0), opening + 16m)
-  plain.apply(:finish(0), opening + 16m)
-  expect undone.service_times == plain.service_times
+  expect undone.service_times == ServiceTimes.new()
 }
 
 // All that an undo should put back. It may announce a call again.
