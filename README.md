@@ -52,8 +52,8 @@ That an undo takes no family from a counter that the action left alone is checke
 
 **The keys,** in src/keys.stet. The proof starts once the terminal's input has been turned into a key, and goes by the clock that it's given.
 
-- Only the key of its own counter moves a family on, and only with no question open and not within two seconds of the call. Time passing moves nobody on.
-- Any letter but `w` and `a` that's typed with no question open stops the digits after it from freeing counters. A question about a number stays open at least until Enter or Esc.
+- Only the key of its own counter moves a family on, by no more than one step, and only with no question open and not within two seconds of the call. Time passing moves nobody on, and each tick of the clock leaves no missed number that has sat out for two minutes.
+- Any letter but `w` and `a` that's typed with no question open opens a question or pauses the counters' keys. After a question about a number, or a pause, no digit frees a counter until Enter or Esc is pressed, or another question has been closed.
 
 **Saving,** in src/storage.stet. If loading reads the bytes that saving wrote, it gives exactly the same day: the queue, the counters, the service times and what can be undone. The proof stops at the disk.
 
@@ -61,8 +61,8 @@ None of the proofs rules out a panic. That the events left after an undo can all
 
 ## What's only tested
 
-- When missed numbers are recalled or held. The queue is compared with a plain model over random days, for all 84 layouts that the options allow.
-- The options and the screen, that each key does its job, and that capitals work. So is the refusal of a counter's key that's held down, runs on from `c` or is delayed by a slow save.
+- That a missed number sits out the whole two minutes, and is held only after two recalls. The queue is compared with a plain model over random days, for all 84 layouts that the options allow.
+- The options and the screen, that each key does its job, and that capitals and special keys are recognized. So is the refusal of a counter's key that's held down, runs on from `c` or is delayed by a slow save.
 - That each change is saved in the right day's file before it's drawn, and the start of a new day. The tests include power cuts and a full disk.
 - The ranges and the door's warning, in simulated registries. In a busy room with no new arrivals, at least 80% of the ranges shown turn out right.
 

@@ -96,6 +96,7 @@ pub fn App.note_change(edit self, start: Moment, end: Moment) {
 
 // Does whatever is due by now. Call it every second or so.
 pub fn App.tick(edit self, now: Moment) {
+  claim rules.has_no_overdue_recall(@day.board.tickets, now)
   claim rules.advances_nobody(old @day.board.tickets, @day.board.tickets)
   claim rules.new_calls_start_at(old @day.board.counters, @day.board.counters, now)
 

@@ -48,8 +48,9 @@ spec fn is_key_to_finish(app: App, key: Key, now: Moment, id: Int) -> Bool {
 
 pub fn press(edit app: App, key: Key, now: Moment) {
   claim every id in 0..app.day.board.tickets.size {
-    rules.progress(app.day.board.tickets, id) <= rules.progress(old app.day.board.tickets, id)
-      or is_key_to_finish(old app, key, now, id)
+    before = rules.progress(old app.day.board.tickets, id)
+    after = rules.progress(app.day.board.tickets, id)
+    after <= before or (after == before + 1 and is_key_to_finish(old app, key, now, id))
   }
 
   claim rules.new_calls_start_at(old app.day.board.counters, app.day.board.counters, now)
