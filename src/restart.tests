@@ -207,3 +207,22 @@ test "a disk that keeps failing slowly doesn't lock the counters' keys" with sce
     expect screen(board).contains("NOT SAVED")
   })
 }
+
+// The built program wrote this, after the keys wwaw 1 m2 h3 x4 uy r3 c5.
+const sample_day: [u8] = embed "samples/day.json"
+
+test "a day that an earlier build saved is resumed, and can be undone" with scenarios {
+  scenarios.run(main.main, autostart: false, () => {
+    write_file("days/{time.date(Clock.now())}.json", sample_day)
+    board = switch_on("--save days")
+    press(board, "", "last number issued: 4")
+    press(board, "u", "Counter 5 will call nobody else.")
+    press(board, "yu", "Number 3 is back in its place.")
+    press(board, "yu", "Number 3's place is held.")
+    press(board, "yu", "Number 2 missed its call")
+    press(board, "yu", "Counter 1 has finished.")
+    press(board, "yu", "There's nothing to undo.")
+    expect screen(board).contains("3 appt")
+    expect switch_off(board) == 0
+  })
+}
