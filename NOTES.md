@@ -5,7 +5,11 @@
 - Should the board know the times of appointments? It doesn't. The door attendant decides who has one, and their seniority starts when they get a number.
 - Does a held place last overnight? It doesn't. Each day starts empty, at number 1.
 - If two counters call an appointment and an earlier walk-in at the same moment, was the walk-in overtaken? It counts as overtaken if the appointment got the lower counter, which is the safer reading for walk-ins.
-- How accurate must the ranges and the door's warning be? The spec gives no figure, so they don't yet allow for appointments that haven't arrived.
+- How accurate must the ranges and the door's warning be? The spec gives no figure, so they don't yet allow for appointments that haven't arrived. The door's warning goes by the usual pace. The slow pace would warn more of those who finish late, and also more who'd have finished in time.
+- What should an undo do if it would take a family from a counter that had no part in the slip? It's refused, and so earlier actions can't be undone either. The alternative is a new key that sends one number back a step.
+- Should digits straight after `w` or `a` be refused? They aren't, so `w12` typed for `h12` frees counters 1 and 2. Refusing them would also refuse a clerk who finishes just as a number is issued.
+- Should the day be saved by default, or Ctrl-C ask first? Neither is so, and without `--save` one Ctrl-C loses everyone's place.
+- Should a save that's still failing at midnight stop the board? It does, so that the lost record is noticed. The alternative is to start the new day anyway.
 
 ## Rules that must always hold
 1. My number is never called to two counters at once.
@@ -21,7 +25,7 @@
 - While a question is open, the digits answer it and free no counter. It stays open after a wrong number.
 - Capital letters work as small ones do.
 - A key that does nothing may be a mistyped command, so the digits after it free no counter until Enter or Esc is pressed, or another question has been closed. The letters still work.
-- A counter's key is refused within two seconds of its call, and while the key is held down, whatever else is typed. Presses less than 0.7 s apart count as holding it, and time that's spent saving is left out of that gap.
+- A counter's key is refused within two seconds of its call, and while the key is held down, whatever else is typed. Presses less than 0.7 s apart count as holding it, and time that's spent saving is left out of that gap. Both go by the wall clock, so a press can get through just as that's corrected.
 - So are digits that run on from the answer to `c`, less than 0.7 s apart, and those that are typed while a change takes that long to save.
 - An undo is refused if it would take a family from a counter that the undone action left alone. That can only happen once a newcomer or a recalled number has been called since.
 - A call that an undo makes or brings back is a new call: it's yellow, and its counter's key is refused for two seconds. Its length isn't known, so it's left out of the recent service times. While it lasts, the estimates date it as if the wrong key had never been pressed.
