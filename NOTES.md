@@ -1,28 +1,22 @@
 # Notes
 
 ## Open questions
-- Is the overtaking limit for a whole visit, or for each step? It's for the whole visit, which is the safer reading for walk-ins.
-- Should the board know the times of appointments? It doesn't. The door attendant decides who has one, and their seniority starts when they get a number.
-- Does a held place last overnight? It doesn't. Each day starts empty, at number 1.
-- If two counters call an appointment and an earlier walk-in at the same moment, was the walk-in overtaken? It counts as overtaken if the appointment got the lower counter, which is the safer reading for walk-ins.
-- How accurate must the ranges and the door's warning be? The spec gives no figure, so they don't yet allow for appointments that haven't arrived. The door's warning goes by the usual pace. The slow pace would warn more of those who finish late, and also more who'd have finished in time.
-- What should an undo do if it would take a family from a counter that had no part in the slip? It's refused, and so earlier actions can't be undone either. The alternative is a new key that sends one number back a step.
-- Should digits straight after `w` or `a` be refused? They aren't, so `w12` typed for `h12` frees counters 1 and 2. Refusing them would also refuse a clerk who finishes just as a number is issued.
-- Should the day be saved by default, or Ctrl-C ask first? Neither is so, and without `--save` one Ctrl-C loses everyone's place.
-- Should a save that's still failing at midnight stop the board? It does, so that the lost record is noticed. The alternative is to start the new day anyway.
+There are none.
 
 ## Rules that must always hold
 1. My number is never called to two counters at once.
 2. I'm never sent past a step that I haven't finished.
 3. If I step out or miss a call, I come back with the seniority that I had.
-4. As a walk-in, I'm overtaken by appointments no more than the set number of times.
+4. As a walk-in, I'm overtaken by appointments no more than the set number of times in my whole visit.
 5. I'm never left waiting while an open counter for my step is free.
 6. My number is never lost, or given to another family that day.
 
 ## Other rules
+- The board doesn't know the times of appointments. The door attendant decides who has one, and their seniority starts when they get a number.
 - A family isn't overtaken while it's away, and it keeps the count that it had.
 - A returning family doesn't displace one that has already been called.
 - While a question is open, the digits answer it and free no counter. It stays open after a wrong number.
+- Digits straight after `w` or `a` free counters, so `w12` typed for `h12` frees counters 1 and 2.
 - Capital letters work as small ones do.
 - A key that does nothing may be a mistyped command, so the digits after it free no counter until Enter or Esc is pressed, or another question has been closed. The letters still work.
 - A counter's key is refused within two seconds of its call, and while the key is held down, whatever else is typed. Presses less than 0.7 s apart count as holding it, and time that's spent saving is left out of that gap. Both go by the wall clock, so a press can get through just as that's corrected.
@@ -33,7 +27,8 @@
 - A range is the time until the number's next call. Its ends use the means of the quicker and the slower half of each step's last ten services, and the door's warning uses the mean of all ten. The longest counts as no more than three times the second longest.
 - The day starts with guesses of 2 to 6 minutes for documents, 5 to 11 for a clerk and 2 to 4 for signing.
 - Estimates suppose that nobody else arrives, that held places stay held and that closed counters stay closed. A number whose step has no open counter shows "paused".
-- The day changes with the local date. A key that's pressed as it changes is dropped, since it was meant for the old board.
+- The ranges and the door's warning must stay at least as accurate as the table in README.md requires.
+- The day changes with the local date, and starts empty, at number 1, so held places end with it. A key that's pressed as it changes is dropped, since it was meant for the old board.
 - A resumed day keeps the counters and the overtaking limit that it began with. A new closing time applies at once.
 - If a save fails, the board carries on, shows NOT SAVED and keeps trying. If it still fails at quitting or at midnight, the program ends with an error.
 - The board won't start on a damaged file for today, or on a folder that another board is using. It never removes an old day's file.
