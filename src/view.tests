@@ -42,14 +42,19 @@ fn Room.wait(edit self, time: Duration) -> Text {
   @press("")
 }
 
-fn screen_after(typed: Str) -> Text {
-  var room = Room.new()
+// Types the keys three seconds apart, and returns the screen.
+fn Room.type_slowly(edit self, typed: Str) -> Text {
   for key in typed.chars {
-    _ = room.wait(3s)
-    _ = room.press("{key}")
+    _ = @wait(3s)
+    _ = @press("{key}")
   }
 
-  room.press("")
+  @press("")
+}
+
+fn screen_after(typed: Str) -> Text {
+  var room = Room.new()
+  room.type_slowly(typed)
 }
 
 test "w and a issue numbers from one sequence" {
@@ -414,4 +419,19 @@ test "every special key pauses the counters' keys, whatever a terminal sends for
   lettered = "ABCDEFGHPQRS".char_list().flat_map(code => ["[{code}", "O{code}", "[1;5{code}"])
   var room = Room.new()
   expect room.press("{escape}{each(numbered + lettered)}").contains("That key did nothing.")
+}
+
+// The number that each counter has, as the room sees it.
+fn Room.numbers(self) -> List<Int?> {
+  @app.day.board.counters.map(counter => counter.call.map(call => call.ticket + 1))
+}
+
+test "a wrong finish is put right when it's too late to undo it" {
+  var room = Room.with_counters([:documents, :documents, :clerk, :clerk, :signing])
+  screen = room.type_slowly("w1wwb1\r")
+  expect room.numbers() == [2, 3, none, none, none]
+  expect screen.contains("Documents queue: 1") and screen.contains("│ 1 1-6 min │")
+  expect room.type_slowly("w2").contains("Documents queue: 1")
+  expect room.numbers() == [2, 1, 3, none, none]
+  expect room.app.day.board.tickets[3].is_waiting_for(:documents)
 }
