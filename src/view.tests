@@ -3,6 +3,7 @@ import random
 import zone { Zone }
 import extra/tui
 import ./day { Day, Setup }
+import ./random_days { random_action, random_setup }
 import ./ticket { Step }
 
 const opening = Moment.epoch() + 9h
@@ -434,4 +435,37 @@ test "a wrong finish is put right when it's too late to undo it" {
   expect room.type_slowly("w2").contains("Documents queue: 1")
   expect room.numbers() == [2, 1, 3, none, none]
   expect room.app.day.board.tickets[3].is_waiting_for(:documents)
+}
+
+// How many steps each family has finished.
+fn Room.progress(self) -> List<Int> {
+  @app.day.board.tickets.map(ticket => if ticket.status is :registered {
+    3
+  } else {
+    Int(ticket.step)
+  })
+}
+
+test "whatever has happened since, any finish can be put right at no cost to others" (seed: Int) {
+  var rng = random.new(seed), room = Room.new()
+  var day = Day.new(random_setup(edit rng))
+  for minute in 0..rng.below(150) {
+    room.now = opening + 1m * minute
+    day.apply(random_action(edit rng, day.board), room.now) catch _ {}
+  }
+
+  for id, ticket in day.board.tickets {
+    room.app = App.new(day, Zone.new_utc(), opening + 7h, room.now)
+    if ticket.status is :withdrawn { _ = room.press("r{id + 1}\r") }
+    var expected = room.progress()
+    while expected[id] > 0 {
+      served = room.numbers()
+      _ = room.press("b{id + 1}\r")
+      expected[id] -= 1
+      expect room.progress() == expected
+      for counter, number in served {
+        if number is not none and number != id + 1 { expect room.numbers()[counter] == number }
+      }
+    }
+  }
 }
