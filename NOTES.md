@@ -5,18 +5,22 @@ There are none.
 
 ## Rules that must always hold
 1. My number is never called to two counters at once.
-2. I'm never sent past a step that I haven't finished.
-3. If I step out or miss a call, I come back with the seniority that I had.
+2. I'm never sent past a step that I haven't finished. If I'm sent back, I finish that step and every later one again before I'm registered, unless the `b` is undone.
+3. If I step out, miss a call or am sent back, I keep the seniority that I had.
 4. As a walk-in, I'm overtaken by appointments no more than the set number of times in my whole visit.
 5. I'm never left waiting while an open counter for my step is free.
 6. My number is never lost, or given to another family that day.
+7. Sending another family back never changes my step, or takes me from a counter.
+8. An undo moves me forward only if it undoes a `b` that named me, and only by the step that the `b` took away.
 
 ## Other rules
 - The board doesn't know the times of appointments. The door attendant decides who has one, and their seniority starts when they get a number.
 - A family isn't overtaken while it's away, and it keeps the count that it had.
-- A returning family doesn't displace one that has already been called.
+- A family that returns or is sent back doesn't displace one that has already been called.
+- A family that's sent back keeps its kind and its count of overtakes, and its missed calls are forgotten. Unless its place is held, it's in line at once, even if it had just missed a call.
+- A service that `b` breaks off isn't timed, and the times that were already recorded stay.
 - While a question is open, the digits answer it and free no counter. It stays open after a wrong number.
-- Digits straight after `w` or `a` free counters, so `w12` typed for `h12` frees counters 1 and 2.
+- Digits straight after `w` or `a` free counters, so `w12` typed for `h12` frees counters 1 and 2. `b` is the remedy.
 - Capital letters work as small ones do.
 - A key that does nothing may be a mistyped command, so the digits after it free no counter until Enter or Esc is pressed, or another question has been closed. The letters still work.
 - A counter's key is refused within two seconds of its call, and while the key is held down, whatever else is typed. Presses less than 0.7 s apart count as holding it, and time that's spent saving is left out of that gap. Both go by the wall clock, so a press can get through just as that's corrected.

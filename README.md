@@ -20,6 +20,7 @@ Use a terminal of 80 by 24 or more. The digits grow with the screen, a new call 
 | `h`, number, Enter | Holds the place of a family that's fetching a paper, whether it's waiting or at a counter. |
 | `x`, number, Enter | Takes a family that has gone home off the screen. |
 | `r`, number, Enter | That family has returned, after any of those three. |
+| `b`, number, Enter | Sends that family back to the last step that it finished, even once it's registered, and can be repeated. It keeps its seniority, and a held place stays held. It's refused for a family that has gone home. |
 | `c`, counter | Closes a counter once its family is done, or opens it again. |
 | `u`, then `y` | Undoes the latest action, and can be repeated. It never takes back an issued number, or takes a family from a counter that had no part in that action. |
 | Esc | Cancels a question. |
@@ -32,7 +33,7 @@ Capitals work too. Any other key may be a mistyped command, so it pauses the cou
 **The queue,** for every action and every layout of counters. The claims are in src/board.stet, and their terms are in src/rules.stet.
 
 - A number is never at two counters at once.
-- A family is only called for its next step. It moves on by one step when its counter finishes with it, and at no other time.
+- A family is only called for its next step. It moves on by one step when its counter finishes with it, goes back by one when it's sent back, and changes step at no other time.
 - Nobody is called ahead of a lower number that's waiting for the same step, except an appointment ahead of a walk-in. A returning family keeps its number and its step, and so its seniority.
 - Later appointments are called ahead of a waiting walk-in no more than the set number of times in its whole visit. Its count rises by one for each later appointment that's called before it, and for no other reason. Counters that call at the same moment do so in the order of their numbers.
 - A walk-in is called while an appointment waits for that step only if some walk-in ahead of the appointment has reached that limit.
@@ -44,7 +45,7 @@ Capitals work too. Any other key may be a mistyped command, so it pauses the cou
 **Undo,** in src/day.stet.
 
 - The board is always the one that the day's events give. An undo takes out just the staff's latest action, other than issuing a number. So the rules above hold for the day without that action: an overtake that's undone no longer counts.
-- It keeps every issued number and its kind, and moves nobody on to a later step.
+- It keeps every issued number and its kind, and moves nobody on to a later step, except that undoing a `b` may move that one family on by one.
 - A call that it makes or brings back counts as made at that moment.
 - An action can always be undone if nothing has happened since. A refused undo changes nothing.
 
@@ -52,7 +53,7 @@ That an undo takes no family from a counter that the action left alone is checke
 
 **The keys,** in src/keys.stet. The proof starts once the terminal's input has been turned into a key, and goes by the clock that it's given.
 
-- Only the key of its own counter moves a family on, by no more than one step, and only with no question open and not within two seconds of the call. Time passing moves nobody on, and each tick of the clock leaves no missed number that has sat out for two minutes.
+- Only the key of its own counter moves a family on, by no more than one step, and only with no question open and not within two seconds of the call. The one exception is the `y` that undoes a `b` for that family. Time passing moves nobody on, and each tick of the clock leaves no missed number that has sat out for two minutes.
 - Any letter but `w` and `a` that's typed with no question open opens a question or pauses the counters' keys. After a question about a number, or a pause, no digit frees a counter until Enter or Esc is pressed, or another question has been closed.
 
 **Saving,** in src/storage.stet. If loading reads the bytes that saving wrote, it gives exactly the same day: the queue, the counters, the service times and what can be undone. The proof stops at the disk.

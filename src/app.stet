@@ -195,5 +195,6 @@ fn describe(action: Action, board: Board) -> Text {
     :open_or_close(counter) if board.counters[counter].is_open => "Counter {counter + 1} is open."
     :open_or_close(counter) => "Counter {counter + 1} will call nobody else."
     :repeat_call(counter) => "Counter {counter + 1} is calling again."
+    :send_back(id) => "Number {id + 1} is sent back to {board.tickets[id].step.title}."
   }
 }

@@ -19,6 +19,7 @@ pub type Action =
   | withdraw(TicketId)
   | open_or_close(CounterId)
   | repeat_call(CounterId)  // makes that counter's call a new one, if it has any
+  | send_back(TicketId)     // to the last step that the family finished
 
 pub table Refusal | message: Str {
   no_such_counter | "There's no such counter."
@@ -28,6 +29,8 @@ pub table Refusal | message: Str {
   already_held    | "That place is already held."
   not_away        | "That family isn't away."
   not_called      | "That number isn't being called."
+  gone_home       | "That family has gone home."
+  no_step_done    | "That family hasn't finished any step."
 }
 
 pub type Board {
@@ -92,6 +95,7 @@ fn Board.record(edit self, action: Action, now: Moment) {
     :withdraw(id) => @send_away(id, :withdrawn)
     :open_or_close(counter) => @open_or_close(counter)
     :repeat_call(counter) => @repeat_call(counter, now)
+    :send_back(id) => @send_back(id)
   }
 }
 
@@ -143,6 +147,15 @@ fn Board.come_back(edit self, id: TicketId) {
   if ticket.status is :waiting | :called(_) { fail Refusal.not_away }
   @tickets[id].status = :waiting
   @tickets[id].misses = 0
+}
+
+fn Board.send_back(edit self, id: TicketId) {
+  ticket = @tickets.get(id) else fail Refusal.no_such_number
+  if ticket.status is :withdrawn { fail Refusal.gone_home }
+  step = ticket.last_finished_step() else fail Refusal.no_step_done
+  if ticket.status is :called(counter) { @counters[counter].call = none }
+  status: Status = if ticket.status is :held { :held } else { :waiting }
+  @tickets[id] = Ticket { ..ticket, step, status, misses: 0 }
 }
 
 // Frees the family's counter, if it's at one, and leaves its step unfinished.

@@ -81,8 +81,9 @@ pub fn Day.apply(edit self, action: Action, now: Moment) {
   @events.push(event)
 }
 
-// Only a finished step is timed, since a miss or a hold says nothing of how long the work takes.
-// Nor does a call that an undo has repeated, since its family may not have been there from `since`.
+// Only a finished step is timed, since one that's broken off says nothing of how long the work
+// takes. Nor does a call that an undo has repeated, since its family may not have been there from
+// `since`.
 fn play(edit board: Board, edit service_times: ServiceTimes, event: Event) {
   finishing = if event.action is :finish(id) { board.counters.get(id) } else { none }
   board.apply(event.action, event.time)
@@ -106,7 +107,7 @@ pub fn Day.undo(edit self, now: Moment) {
   claim if fails { self == old self }
   claim if succeeds { rules.takes_back_one_event(old @events, @events) }
   claim rules.kinds(@board.tickets) == rules.kinds(old @board.tickets)
-  claim rules.advances_nobody(old @board.tickets, @board.tickets)
+  claim rules.advances_only_the_sent_back(old @events, old @board.tickets, @board.tickets)
   claim rules.new_calls_start_at(old @board.counters, @board.counters, now)
 
   at = @events.find_last_where(event => event.can_be_undone()) else return
@@ -114,7 +115,7 @@ pub fn Day.undo(edit self, now: Moment) {
   undone = @without_event(at)
   if @disturbed_counter(at, undone.board) is some(counter) { fail WouldDisturb { counter } }
   self = undone
-  proof leaving_out_advances_nobody(old self, at, self)
+  proof leaving_out_advances_only_the_sent_back(old self, at, self)
   @repeat_new_calls(shown, now)
 }
 

@@ -46,11 +46,19 @@ spec fn is_key_to_finish(app: App, key: Key, now: Moment, id: Int) -> Bool {
     and (now - call.announced >= 2s or call.announced - now >= 2s)
 }
 
+spec fn is_key_to_undo_send_back(app: App, key: Key, id: Int) -> Bool {
+  app.prompt is some(:undo(_))
+    and key is :letter('y')
+    and rules.is_send_back_to_undo(app.day.events, id)
+}
+
 pub fn press(edit app: App, key: Key, now: Moment) {
   claim every id in 0..app.day.board.tickets.size {
     before = rules.progress(old app.day.board.tickets, id)
     after = rules.progress(app.day.board.tickets, id)
-    after <= before or (after == before + 1 and is_key_to_finish(old app, key, now, id))
+    may_advance =
+      is_key_to_finish(old app, key, now, id) or is_key_to_undo_send_back(old app, key, id)
+    after <= before or (after == before + 1 and may_advance)
   }
 
   claim rules.new_calls_start_at(old app.day.board.counters, app.day.board.counters, now)

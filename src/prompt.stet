@@ -11,11 +11,12 @@ pub type Prompt =
   | stray_key
 
 // The commands that are followed by a family's number and Enter.
-pub table NumberCommand | key: Char | help: Str    | question: Str {
-  miss                  | 'm'       | "missed"     | "Which number didn't answer?"
-  hold                  | 'h'       | "hold place" | "Hold a place for which number?"
-  come_back             | 'r'       | "returned"   | "Which number has returned?"
-  withdraw              | 'x'       | "gone home"  | "Which number has gone home?"
+pub table NumberCommand | key: Char | question: Str {
+  miss                  | 'm'       | "Which number didn't answer?"
+  hold                  | 'h'       | "Hold a place for which number?"
+  come_back             | 'r'       | "Which number has returned?"
+  withdraw              | 'x'       | "Which number has gone home?"
+  send_back             | 'b'       | "Send which number back a step?"
 }
 
 pub fn NumberCommand.action(self, id: TicketId) -> Action {
@@ -24,6 +25,7 @@ pub fn NumberCommand.action(self, id: TicketId) -> Action {
     :hold => :hold(id)
     :come_back => :come_back(id)
     :withdraw => :withdraw(id)
+    :send_back => :send_back(id)
   }
 }
 

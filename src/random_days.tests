@@ -14,7 +14,7 @@ pub fn random_setup(edit rng: random.Rng) -> Setup {
 pub fn random_action(edit rng: random.Rng, board: Board) -> Action {
   counter = rng.below(board.counters.size + 1)
   id = rng.below(board.tickets.size + 1)
-  match rng.below(20) {
+  match rng.below(21) {
     0..=1 => :issue(:walk_in)
     2 => :issue(:appointment)
     3..=8 => :finish(counter)
@@ -23,6 +23,7 @@ pub fn random_action(edit rng: random.Rng, board: Board) -> Action {
     15 => :hold(id)
     16..=17 => :come_back(id)
     18 => :withdraw(id)
+    19 => :send_back(id)
     else => :open_or_close(counter)
   }
 }

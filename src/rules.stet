@@ -46,6 +46,7 @@ pub spec fn is_allowed(was: Board, action: Action) -> Bool {
       id < was.tickets.size and was.tickets[id].status is :held | :missed(_) | :withdrawn
     :withdraw(id) =>
       id < was.tickets.size and not (was.tickets[id].status is :registered | :withdrawn)
+    :send_back(id) => progress(was.tickets, id) > 0 and was.tickets[id].status is not :withdrawn
   }
 }
 
@@ -115,10 +116,13 @@ pub spec fn advances_nobody(was: [Ticket], now: [Ticket]) -> Bool {
 }
 
 // A family moves on by exactly one step when its counter finishes with it, and at no other time.
+// It goes back by exactly one when it's sent back, and at no other time.
 pub spec fn advances_only_the_finished(was: Board, action: Action, now: [Ticket]) -> Bool {
   every id, ticket in was.tickets {
     is_finished = action is :finish(counter) and ticket.status is :called(at) and at == counter
-    id < now.size and steps_done(now[id]) == steps_done(ticket) + (if is_finished { 1 } else { 0 })
+    is_sent_back = action is :send_back(named) and named == id
+    change = if is_finished { 1 } else if is_sent_back { -1 } else { 0 }
+    id < now.size and steps_done(now[id]) == steps_done(ticket) + change
   }
 }
 
@@ -139,6 +143,11 @@ spec fn is_fair_move(id: Int, was: Ticket, action: Action, now: Ticket) -> Bool 
     :hold(named) if named == id => now.status is :held
     :come_back(named) if named == id => is_in_line(now)
     :withdraw(named) if named == id => now.status is :withdrawn
+    :send_back(named) if named == id => if was.status is :held {
+      now.status is :held
+    } else {
+      is_in_line(now)
+    }
     else => now.status == was.status or (was.status is :waiting and now.status is :called(_))
   }
 }
@@ -251,6 +260,20 @@ pub spec fn is_event_to_undo(events: [Event], at: Int) -> Bool {
   0 <= at < events.size
     and not is_permanent(events[at])
     and every later in at + 1..events.size { is_permanent(events[later]) }
+}
+
+pub spec fn is_send_back_to_undo(events: [Event], id: Int) -> Bool {
+  any at, event in events {
+    is_event_to_undo(events, at) and event.action is :send_back(named) and named == id
+  }
+}
+
+// An undo moves a family on only if it takes back the sending back of that family, and by one step.
+pub spec fn advances_only_the_sent_back(events: [Event], was: [Ticket], now: [Ticket]) -> Bool {
+  every id in 0..now.size {
+    progress(now, id) <= progress(was, id)
+      or (progress(now, id) == progress(was, id) + 1 and is_send_back_to_undo(events, id))
+  }
 }
 
 pub spec fn only_adds_repeats(was: [Event], now: [Event]) -> Bool {

@@ -43,6 +43,7 @@ fn Model.act(edit self, action: Action, minute: Int) -> Bool {
     } else {
       @closed.add(counter)
     }
+    :send_back(id) => return id < @families.size and @families[id].go_back()
     :miss(id) | :hold(id) | :come_back(id) | :withdraw(id) =>
       return id < @families.size and @families[id].act(action, minute)
   }
@@ -69,6 +70,17 @@ fn Family.act(edit self, action: Action, minute: Int) -> Bool {
 
   @counter = none
   @recall_minute = if action is :miss(_) and not @is_held { minute + 2 } else { none }
+  true
+}
+
+fn Family.go_back(edit self) -> Bool {
+  has_gone_home = @has_left and @steps_done < 3
+  if @steps_done == 0 or has_gone_home { return false }
+  @steps_done -= 1
+  @has_left = false
+  @counter = none
+  @recall_minute = none
+  @misses = 0
   true
 }
 

@@ -35,7 +35,7 @@ pub data Ticket {
   status: Status = :waiting,
   // How often a later appointment has been called ahead of this family, over its whole visit.
   overtaken: Size = 0,
-  // The calls that it has missed since it was last seen.
+  // The calls that it has missed since it was last seen or sent back.
   misses: Size = 0,
 }
 
@@ -50,6 +50,15 @@ pub fn Ticket.finish_step(edit self) {
     :documents => @step = :clerk
     :clerk => @step = :signing
     :signing => @status = :registered
+  }
+}
+
+pub fn Ticket.last_finished_step(self) -> Step? {
+  if @status is :registered { return :signing }
+  match @step {
+    :documents => none
+    :clerk => :documents
+    :signing => :clerk
   }
 }
 

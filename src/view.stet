@@ -4,7 +4,6 @@ import extra/tui { Color, Style }
 import ./app { App }
 import ./counter_view
 import ./keys
-import ./prompt { NumberCommand }
 import ./queue_view
 
 const alarm = Style { color: :red, bold: true }
@@ -69,10 +68,11 @@ fn help_lines(app: App) {
   match app.prompt {
     none => {
       last = app.day.board.counters.size
-      about_numbers = NumberCommand.all.map(command => "{command.key} {command.help}").join(" · ")
       ui.column(style: Style { dim: true }, () => {
-        ui.label(" 1-{last} counter finished · w walk-in · a appointment · c close/open counter")
-        ui.label(" {about_numbers} · u undo · q quit")
+        ui.label(" w walk-in · a appointment · m missed · h hold place · r returned · x gone home")
+        ui.label(
+          " 1-{last} counter finished · c close/open counter · b send back · u undo · q quit"
+        )
       })
     }
     some(:number(command, typed)) =>

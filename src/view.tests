@@ -431,7 +431,7 @@ test "a wrong finish is put right when it's too late to undo it" {
   var room = Room.with_counters([:documents, :documents, :clerk, :clerk, :signing])
   screen = room.type_slowly("w1wwb1\r")
   expect room.numbers() == [2, 3, none, none, none]
-  expect screen.contains("Documents queue: 1") and screen.contains("│ 1 1-6 min │")
+  expect screen.contains("Documents queue: 1") and screen.contains("│ 1 0-6 min │")
   expect room.type_slowly("w2").contains("Documents queue: 1")
   expect room.numbers() == [2, 1, 3, none, none]
   expect room.app.day.board.tickets[3].is_waiting_for(:documents)
@@ -468,4 +468,20 @@ test "whatever has happened since, any finish can be put right at no cost to oth
       }
     }
   }
+}
+
+test "the help shows every key, whole" {
+  expect screen_after("").ends_with(
+    "w walk-in · a appointment · m missed · h hold place · r returned · x gone home "
+      + "1-3 counter finished · c close/open counter · b send back · u undo · q quit"
+  )
+}
+
+test "the counter that a family is sent back from calls the next, until that's undone" {
+  var room = Room.new()
+  expect room.type_slowly("www11b1\r").contains("Number 1 is sent back to Documents.")
+  expect room.numbers() == [3, 2, none] and room.app.day.board.tickets[0].is_waiting_for(:documents)
+  expect room.press("u").contains("Undo this? 09:00 Number 1 is sent back to Documents.")
+  _ = room.press("y")
+  expect room.numbers() == [3, 1, none] and room.app.day.board.tickets[1].is_waiting_for(:clerk)
 }

@@ -10,30 +10,46 @@ proof fn every_start_has_an_outcome(setup: Setup, events: [Event], count: Int) {
   }
 }
 
-// Later events take nobody back, and only a finish takes anybody forward.
-proof fn only_a_finish_adds_progress(setup: Setup, events: [Event], count: Int, id: Int) {
+proof fn other_events_keep_progress(setup: Setup, events: [Event], count: Int, id: Int) {
   require 0 <= count <= events.size
+  require every later in count..events.size {
+    events[later].action is not :finish(_) | :send_back(_)
+  }
+
   claim if outcome(setup, events) is some((end, _)) {
     outcome(setup, events[..count]) is some((start, _))
-      and rules.progress(start.tickets, id) <= rules.progress(end.tickets, id)
-      and (rules.progress(start.tickets, id) == rules.progress(end.tickets, id)
-        or any later in count..events.size { events[later].action is :finish(_) })
+      and rules.progress(start.tickets, id) == rules.progress(end.tickets, id)
   }
 
   if count < events.size {
-    only_a_finish_adds_progress(setup, events[..events.size - 1], count, id)
+    other_events_keep_progress(setup, events[..events.size - 1], count, id)
   }
 }
 
-proof fn leaving_out_advances_nobody(was: Day, at: Int, now: Day) {
+proof fn only_a_send_back_takes_progress(setup: Setup, events: [Event], id: Int) {
+  require not events.is_empty()
+  claim if outcome(setup, events) is some((end, _)) {
+    outcome(setup, events[..events.size - 1]) is some((start, _))
+      and if events[events.size - 1].action is :send_back(named) and named == id {
+        rules.progress(start.tickets, id) == rules.progress(end.tickets, id) + 1
+      } else {
+        rules.progress(start.tickets, id) <= rules.progress(end.tickets, id)
+      }
+  }
+}
+
+proof fn leaving_out_advances_only_the_sent_back(was: Day, at: Int, now: Day) {
   require rules.is_event_to_undo(was.events, at)
   require now.setup == was.setup, now.events == was.events[..at] + was.events[at + 1..]
-  claim rules.advances_nobody(was.board.tickets, now.board.tickets)
+  claim rules.advances_only_the_sent_back(was.events, was.board.tickets, now.board.tickets)
 
   prove every id in 0..now.board.tickets.size {
-    rules.progress(now.board.tickets, id) <= rules.progress(was.board.tickets, id)
+    before = rules.progress(was.board.tickets, id)
+    after = rules.progress(now.board.tickets, id)
+    after <= before or (after == before + 1 and rules.is_send_back_to_undo(was.events, id))
   } by {
-    only_a_finish_adds_progress(was.setup, was.events, at, id)
-    only_a_finish_adds_progress(was.setup, now.events, at, id)
+    only_a_send_back_takes_progress(was.setup, was.events[..at + 1], id)
+    other_events_keep_progress(was.setup, was.events, at + 1, id)
+    other_events_keep_progress(was.setup, now.events, at, id)
   }
 }
