@@ -130,3 +130,13 @@ test "a counter that closes finishes its family, and calls the next only when it
   board.apply(:open_or_close(0), opening)
   expect board.serving() == [2, 1, 0, none]
 }
+
+test "a family that's sent back has its missed calls forgotten" {
+  var board = after([walk_in, :finish(0), :miss(0)])
+  for action in [Action.recall, :miss(0), :send_back(0)] { board.apply(action, opening + 2m) }
+  for round in 1..=2 {
+    board.apply(:miss(0), opening + 2m * round)
+    expect board.tickets[0].status is :missed(_)
+    board.apply(:recall, opening + 2m * (round + 1))
+  }
+}

@@ -17,6 +17,14 @@ test "a service that an undo brings back isn't timed" {
   expect undone.service_times == ServiceTimes.new()
 }
 
+test "sending a family back times no service, and forgets none" {
+  var day = day_after([walk_in])
+  day.apply(:finish(0), opening + 15m)
+  recorded = day.service_times
+  day.apply(:send_back(0), opening + 20m)
+  expect day.service_times == recorded and recorded != ServiceTimes.new()
+}
+
 // All that an undo should put back. It may announce a call again.
 fn Day.is_like(self, other: Day) -> Bool {
   @board.tickets == other.board.tickets

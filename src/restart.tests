@@ -15,6 +15,11 @@ fn screen(board: HostProcess) -> Text {
   pane.frame(0).text()
 }
 
+// The counters' tiles, which lie between the heading and the queues.
+fn tiles(board: HostProcess) -> Text {
+  screen(board).cut_text("Documents queue").0.lines()[1..].join("\n")
+}
+
 // Types the keys, and waits for the screen to show the text.
 fn press(board: HostProcess, typed: Str, expected: Str) {
   board.type_text(typed)
@@ -224,5 +229,27 @@ test "a day that an earlier build saved is resumed, and can be undone" with scen
     press(board, "yu", "There's nothing to undo.")
     expect screen(board).contains("3 appt")
     expect switch_off(board) == 0
+  })
+}
+
+test "a b is saved, and can be undone after a restart" with scenarios {
+  arguments = "--save days --documents 1 --clerks 1 --officers 1"
+  scenarios.run(main.main, autostart: false, () => {
+    before = switch_on(arguments)
+    press(before, "www", "Documents queue: 2")
+    for waiting in [1, 0] {
+      _ = tasks.sleep(3s)
+      press(before, "1", "Documents queue: {waiting}")
+    }
+
+    mistaken = tiles(before)
+    press(before, "b1\r", "Number 1 is sent back to Documents.")
+    corrected = tiles(before)
+    expect corrected != mistaken and switch_off(before) == 0
+    after = switch_on(arguments)
+    expect tiles(after) == corrected and screen(after).contains("Documents queue: 1")
+    press(after, "uy", "Clerk queue: 1")
+    expect tiles(after) == mistaken and screen(after).contains("Documents queue: 0")
+    expect switch_off(after) == 0
   })
 }

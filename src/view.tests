@@ -14,14 +14,9 @@ type Room { app: App, session: ui.Session, now: Moment }
 // A registry with one counter for each step.
 fn Room.new() -> Room { Room.with_counters(Step.all) }
 
-fn Room.with_counters(counters: [Step]) -> Room {
+fn Room.with_counters(counters: [Step], max_overtakes: Size = 2) -> Room {
   Room {
-    app: App.new(
-      Day.new(Setup { counters, max_overtakes: 2 }),
-      Zone.new_utc(),
-      opening + 7h,
-      opening,
-    ),
+    app: App.new(Day.new(Setup { counters, max_overtakes }), Zone.new_utc(), opening + 7h, opening),
     session: ui.Session.new((80, 24)),
     now: opening,
   }
@@ -225,7 +220,7 @@ test "with Caps Lock on, holding number 12 frees no counter" {
 }
 
 test "every letter works as a capital" {
-  typed = each("wa", "wm1\r", "wh1\rr1\r", "wx1\r", "c1", "c1uy", "c1un", "q", "qn")
+  typed = each("wa", "wm1\r", "wh1\rr1\r", "wx1\r", "w1b1\r", "c1", "c1uy", "c1un", "q", "qn")
   expect screen_after(typed.upper_ascii()) == screen_after(typed)
 }
 
@@ -317,17 +312,20 @@ test "whatever is typed, a family moves on only after two seconds on its tile" (
   var rng = random.new(seed), room = Room.new()
   room.session.resize((80, 14))
   var tiles = room.tiles(), shown_since = List.filled(3, opening)
-  phrases = "w A 1 1 2 2 3 3 11 H1\r h2\r m3\r r1\r R2\r x3\r r3\r c1 C2 uy UY j1\r {escape}"
+  phrases =
+    "w A 1 1 2 2 3 3 11 H1\r h2\r m3\r r1\r R2\r x3\r r3\r c1 C2 uy UY j1\r {escape}" + " b1\r B2\r"
   for _ in 0..60 {
     _ = room.wait(1s * rng.below(3))
     for key in (rng.choice(phrases.split(' ').list()) else panic("there are phrases")).chars {
       was = room.app.day.board.tickets
+      to_undo = room.app.day.event_to_undo()?.action
       _ = room.press("{key}")
       for id, ticket in was {
         after = room.app.day.board.tickets[id]
         is_newly_done = after.status is :registered and ticket.status is not :registered
         counter = Int(ticket.step)
-        if is_newly_done or Int(after.step) > counter {
+        is_restored = key is 'y' | 'Y' and to_undo == :send_back(id)
+        if (is_newly_done or Int(after.step) > counter) and not is_restored {
           expect "{key}" == "{counter + 1}" and tiles[counter] == id + 1
           expect room.now - shown_since[counter] >= 2s
         }
@@ -398,7 +396,7 @@ test "whatever else is typed, a key that's held down frees its counter just once
   var rng = random.new(seed), room = Room.busy()
   held = rng.below(3)
   first_event = room.app.day.events.size
-  others = "123456wmhrxcjqn\r\r{escape}{escape}".replace("{held + 1}", "").char_list()
+  others = "123456wmhrxbcjqn\r\r{escape}{escape}".replace("{held + 1}", "").char_list()
   for _ in 0..40 {
     _ = room.press("{held + 1}")
     if rng.chance(0.3) { _ = room.press("{others[rng.below(others.size)]}") }
@@ -484,4 +482,50 @@ test "the counter that a family is sent back from calls the next, until that's u
   expect room.press("u").contains("Undo this? 09:00 Number 1 is sent back to Documents.")
   _ = room.press("y")
   expect room.numbers() == [3, 1, none] and room.app.day.board.tickets[1].is_waiting_for(:clerk)
+}
+
+test "being sent back doesn't give appointments a fresh allowance" {
+  (limit, called) = each((1, 2), (2, 5))
+  var room = Room.with_counters(Step.all, max_overtakes: limit)
+  _ = room.type_slowly("wwa11w1ab2\r1")
+  expect room.numbers()[0] == called
+}
+
+test "a registered family goes back a step at a time, as far as the first" {
+  var room = Room.new()
+  _ = room.type_slowly("w123")
+  expect room.app.day.board.tickets[0].status == :registered
+  expect room.press("b1\r").contains("Number 1 is sent back to Signing.")
+  expect room.numbers() == [none, none, 1]
+  expect room.press("b1\r").contains("Number 1 is sent back to Clerk.")
+  expect room.numbers() == [none, 1, none]
+  expect room.press("b1\r").contains("Number 1 is sent back to Documents.")
+  expect room.numbers() == [1, none, none]
+  expect room.press("b1\r").contains("hasn't finished any step. Send which number back a step? _")
+}
+
+test "a held place stays held, at the earlier step" {
+  var room = Room.new()
+  screen = room.type_slowly("w1h1\rb1\r")
+  expect screen.contains("Documents queue: 1") and screen.contains("│ 1 place held ││ ││ │")
+  expect room.numbers() == [none, none, none]
+  _ = room.press("r1\r")
+  expect room.numbers() == [1, none, none]
+}
+
+test "a missed number that's sent back is in line at once" {
+  var room = Room.new()
+  _ = room.type_slowly("w1m1\rb1\r")
+  expect room.numbers() == [1, none, none]
+}
+
+test "a b that's refused says why, and its question stays open" {
+  (typed, reason) = each(
+    ("wb1\r", "That family hasn't finished any step."),
+    ("w1x1\rb1\r", "That family has gone home."),
+    ("w1b2\r", "That number hasn't been issued."),
+    ("w1b0\r", "That number hasn't been issued."),
+  )
+
+  expect screen_after(typed).contains("{reason} Send which number back a step? _")
 }
