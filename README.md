@@ -35,12 +35,14 @@ Capitals work too. Any other key may be a mistyped command, so it pauses the cou
 - A number is never at two counters at once.
 - A family is only called for its next step. It moves on by one step when its counter finishes with it, goes back by one when it's sent back, and changes step at no other time.
 - Nobody is called ahead of a lower number that's waiting for the same step, except an appointment ahead of a walk-in. A returning family keeps its number and its step, and so its seniority.
+- A family that's sent back keeps its number, its kind and its count of overtakes. Every other family keeps its step, and its counter if it's at one.
+- Unless that's undone, the family isn't registered until counters for that step and every later one have finished with it again. This claim is in src/day.stet.
 - Later appointments are called ahead of a waiting walk-in no more than the set number of times in its whole visit. Its count rises by one for each later appointment that's called before it, and for no other reason. Counters that call at the same moment do so in the order of their numbers.
 - A walk-in is called while an appointment waits for that step only if some walk-in ahead of the appointment has reached that limit.
 - Nobody waits in line while an open counter for their step is free.
 - A closed counter calls no new number, and a counter opens or closes just when it's asked to.
 - No number is dropped or given out twice, and a family only leaves the line by being called or by an action that names it.
-- A number can always be issued, a busy counter can always finish, and a family that's away can always return. A refused action changes nothing.
+- A number can always be issued, a busy counter can always finish, and a family that's away can always return. One that has finished a step can always be sent back, unless it has gone home. A refused action changes nothing.
 
 **Undo,** in src/day.stet.
 

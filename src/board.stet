@@ -61,6 +61,7 @@ pub fn Board.apply(edit self, action: Action, now: Moment) {
   claim if succeeds { rules.moves_only_as_asked(old @tickets, action, @tickets) }
   claim if action is :recall { rules.has_no_overdue_recall(@tickets, now) }
   claim if succeeds { rules.advances_only_the_finished(old self, action, @tickets) }
+  claim if action is :send_back(id) { rules.leaves_others_alone(old self, id, self) }
   claim rules.calls_by_seniority(old @tickets, @tickets)
   claim rules.counts_overtakes(old @tickets, @tickets)
   claim rules.counts_only_overtakes(old @tickets, @tickets)

@@ -4,7 +4,7 @@ part proofs/replay
 import ./board { Action, Board, Counter }
 import ./rules
 import ./service_times { ServiceTimes }
-import ./ticket { CounterId, Step }
+import ./ticket { CounterId, Step, TicketId }
 
 // Each counter has one of the keys 1 to 9.
 pub const max_counters = 9
@@ -30,6 +30,32 @@ spec fn outcome(setup: Setup, events: [Event]) -> (Board, ServiceTimes)? {
   last = events.last() else return opening_state(setup)
   (board, service_times) = try outcome(setup, events[..events.size - 1])
   state_after(board, service_times, last)
+}
+
+// That event is the finish of a counter that serves this step, while it has this family.
+spec fn is_finish_of(setup: Setup, events: [Event], at: Int, id: Int, step: Step) -> Bool {
+  0 <= at < events.size
+    and events[at].action is :finish(finishing)
+    and outcome(setup, events[..at]) is some((board, _))
+    and board.counters.get(finishing) is some(counter)
+    and counter.step == step
+    and counter.call is some(call)
+    and call.ticket == id
+}
+
+// A family that's been sent back is registered only once it has finished that step and every later
+// one again. A `send_back` that's been undone isn't among the events.
+pub proof fn sent_back_family_finishes_again(day: Day, at: Size, id: TicketId, step: Step) {
+  require at < day.events.size, day.events[at].action == :send_back(id)
+  require id < day.board.tickets.size, day.board.tickets[id].status is :registered
+  claim outcome(day.setup, day.events[..at]) is some((before, _))
+    and if Int(step) >= rules.progress(before.tickets, id) - 1 {
+      any later in at + 1..day.events.size { is_finish_of(day.setup, day.events, later, id, step) }
+    }
+
+  every_start_has_an_outcome(day.setup, day.events, at + 1)
+  only_a_send_back_takes_progress(day.setup, day.events[..at + 1], id)
+  passing_a_step_takes_its_finish(day.setup, day.events, at + 1, day.events.size, id, step)
 }
 
 fn opening_state(setup: Setup) -> (Board, ServiceTimes)? {

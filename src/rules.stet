@@ -126,6 +126,18 @@ pub spec fn advances_only_the_finished(was: Board, action: Action, now: [Ticket]
   }
 }
 
+// Every family but this one keeps its step, and its counter if it's at one.
+pub spec fn leaves_others_alone(was: Board, id: Int, now: Board) -> Bool {
+  every other, ticket in was.tickets {
+    if other != id {
+      progress(now.tickets, other) == steps_done(ticket)
+        and if ticket.status is :called(at) {
+          at < now.counters.size and now.counters[at].call is some(call) and call.ticket == other
+        }
+    }
+  }
+}
+
 spec fn is_in_line(ticket: Ticket) -> Bool { ticket.status is :waiting | :called(_) }
 
 // The family that an action is about goes where the action says. All that can happen to another is

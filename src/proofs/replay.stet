@@ -53,3 +53,29 @@ proof fn leaving_out_advances_only_the_sent_back(was: Day, at: Int, now: Day) {
     other_events_keep_progress(was.setup, now.events, at, id)
   }
 }
+
+proof fn passing_a_step_takes_its_finish(
+  setup: Setup,
+  events: [Event],
+  from: Int,
+  to: Int,
+  id: Int,
+  step: Step,
+) {
+  require 0 <= from <= to <= events.size
+  claim if outcome(setup, events[..from]) is some((start, _))
+      and outcome(setup, events[..to]) is some((end, _))
+      and rules.progress(start.tickets, id) <= Int(step) < rules.progress(end.tickets, id) {
+    any at in from..to { is_finish_of(setup, events, at, id, step) }
+  }
+
+  if from < to {
+    passing_a_step_takes_its_finish(setup, events, from, to - 1, id, step)
+    prove if outcome(setup, events[..to]) is some((end, _)) {
+      outcome(setup, events[..to - 1]) is some((middle, _))
+        and if rules.progress(middle.tickets, id) <= Int(step) < rules.progress(end.tickets, id) {
+          is_finish_of(setup, events, to - 1, id, step)
+        }
+    }
+  }
+}
