@@ -253,3 +253,23 @@ test "a b is saved, and can be undone after a restart" with scenarios {
     expect switch_off(after) == 0
   })
 }
+
+const ctrl_c = "\x03"
+
+test "Ctrl-C asks before it switches the board off" with scenarios {
+  arguments = each("", "--save days")
+  scenarios.run(main.main, autostart: false, () => {
+    board = switch_on(arguments)
+    press(board, "ww", "Number 2 is issued")
+    serving = tiles(board)
+    for key in [ctrl_c, ctrl_c, "1"] {
+      board.type_text(key)
+      expect board.wait_for_exit(3s) is none and screen(board).contains("Switch the board off?")
+    }
+
+    press(board, "n", "q quit")
+    expect tiles(board) == serving
+    board.type_text("h1{ctrl_c}y")
+    expect board.wait_for_exit(5s) == 0
+  })
+}
