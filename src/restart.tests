@@ -273,3 +273,15 @@ test "Ctrl-C asks before it switches the board off" with scenarios {
     expect board.wait_for_exit(5s) == 0
   })
 }
+
+test "no key stops the board as the day changes" with scenarios {
+  key = Char(u8(each(0..128)))
+  scenarios.run(main.main, autostart: false, () => {
+    board = switch_on("")
+    press(board, "w", "Number 1 is issued")
+    move_clock(24h)
+    board.type_text("{key}")
+    expect board.wait_for_exit(3s) is none
+    press(board, "a", "Number 1 is issued (appointment)")
+  })
+}

@@ -529,3 +529,13 @@ test "a b that's refused says why, and its question stays open" {
 
   expect screen_after(typed).contains("{reason} Send which number back a step? _")
 }
+
+test "whatever is being asked, only a yes to the question about quitting quits" {
+  opener = each("", "h1", "c", "c1u", "j", "q")
+  for code in 0..128 {
+    var room = Room.new()
+    key = Char(u8(code))
+    _ = room.press("w{opener}{key}{key}")
+    expect room.session.has_quit() == (opener == "q" and key is 'y' | 'Y')
+  }
+}
