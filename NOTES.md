@@ -12,6 +12,7 @@ There are none.
 6. My number is never lost, or given to another family that day.
 7. Sending another family back never changes my step, or takes me from a counter.
 8. An undo moves me forward only if it undoes a `b` that named me, and only by the step that the `b` took away.
+9. No key switches the board off, except a `y` when it asks whether to.
 
 ## Other rules
 - The board doesn't know the times of appointments. The door attendant decides who has one, and their seniority starts when they get a number.

@@ -24,7 +24,7 @@ Use a terminal of 80 by 24 or more. The digits grow with the screen, a new call 
 | `c`, counter | Closes a counter once its family is done, or opens it again. |
 | `u`, then `y` | Undoes the latest action, and can be repeated. It never takes back an issued number, or takes a family from a counter that had no part in that action. |
 | Esc | Cancels a question. |
-| `q`, then `y` | Quits. |
+| `q` or Ctrl-C, then `y` | Quits. Ctrl-C replaces any open question. A signal from outside stops the board without asking. |
 
 Capitals work too. Any other key may be a mistyped command, so it pauses the counters' keys until Enter or Esc.
 
@@ -57,6 +57,7 @@ That an undo takes no family from a counter that the action left alone is checke
 
 - Only the key of its own counter moves a family on, by no more than one step, and only with no question open and not within two seconds of the call. The one exception is the `y` that undoes a `b` for that family. Time passing moves nobody on, and each tick of the clock leaves no missed number that has sat out for two minutes.
 - Any letter but `w` and `a` that's typed with no question open opens a question or pauses the counters' keys. After a question about a number, or a pause, no digit frees a counter until Enter or Esc is pressed, or another question has been closed.
+- Ctrl-C always opens the question about quitting, and changes nothing in the queue. That only a `y` to that question quits is only tested.
 
 **Saving,** in src/storage.stet. If loading reads the bytes that saving wrote, it gives exactly the same day: the queue, the counters, the service times and what can be undone. The proof stops at the disk.
 
@@ -65,6 +66,7 @@ None of the proofs rules out a panic. That the events left after an undo can all
 ## What's only tested
 
 - That a missed number sits out the whole two minutes, and is held only after two recalls. The queue is compared with a plain model over random days, for all 84 layouts that the options allow.
+- That a `b` forgets missed calls and leaves the service times alone, and that undoing it gives the step back.
 - The options and the screen, that each key does its job, and that capitals and special keys are recognized. So is the refusal of a counter's key that's held down, runs on from `c` or is delayed by a slow save.
 - That each change is saved in the right day's file before it's drawn, and the start of a new day. The tests include power cuts and a full disk.
 - The ranges and the door's warning, in simulated registries. In a busy room with no new arrivals, at least 80% of the ranges shown turn out right.

@@ -8,7 +8,7 @@ import ./rules
 pub type Digit = Int where 0 <= it <= 9
 
 // A letter is in lower case, so that Caps Lock changes nothing.
-pub type Key = digit(Digit) | letter(Char) | enter | backspace | escape | other
+pub type Key = digit(Digit) | letter(Char) | enter | backspace | escape | ctrl_c | other
 
 pub fn listen(edit app: App, now: Moment) {
   ui.on_event(event => {
@@ -19,10 +19,11 @@ pub fn listen(edit app: App, now: Moment) {
   })
 }
 
-// Returns none for what isn't a key, and for Ctrl-C, Ctrl-L and Ctrl-Z, which the library handles.
+// Returns none for what isn't a key, and for Ctrl-L and Ctrl-Z, which the library handles.
 fn key_of(event: tui.Event) -> Key? {
   match event {
-    :key(:char('c' | 'l' | 'z'), :ctrl) => none
+    :key(:char('c'), :ctrl) => :ctrl_c
+    :key(:char('l' | 'z'), :ctrl) => none
     :key(:char(typed), :plain) => if typed.to_digit(10) is some(digit) {
       :digit(digit)
     } else {
@@ -62,6 +63,7 @@ pub fn press(edit app: App, key: Key, now: Moment) {
   }
 
   claim rules.new_calls_start_at(old app.day.board.counters, app.day.board.counters, now)
+  claim if key is :ctrl_c { app.prompt is some(:quit) and app.day == old app.day }
 
   // Whatever letter was meant to start a command, the digits after it aren't counters' keys.
   claim if old app.prompt is none
@@ -78,6 +80,7 @@ pub fn press(edit app: App, key: Key, now: Moment) {
   }
 
   match (app.prompt, key) {
+    (_, :ctrl_c) => app.ask(:quit)
     (_, :escape) | (none | some(:stray_key), :enter) => app.cancel()
     (none, :digit(digit)) if digit > 0 => app.free_counter(digit - 1, now)
     (none | some(:stray_key), :letter(letter)) => start_command(edit app, letter, now)

@@ -1,7 +1,7 @@
 // These tests run the real main on a fake terminal. Time is simulated, so waiting takes no time.
 import sockets { FakeSignals }
 import system { FakeDisk, FakeEnv, FakeLog, FakeStdin, FakeStdout }
-import unix { FakeTerminal }
+import unix { FakeTerminal, SignalKind }
 
 with Env = FakeEnv.new(),
   Fs, Disk, FileInfo, FileControl = FakeDisk.new(),
@@ -20,17 +20,18 @@ test "q quits, and the terminal is put back" {
   expect Stdout.out.contains("NOW SERVING")
 }
 
-test "Ctrl-C isn't a success" {
+test "the end of the input isn't a success" {
   run_as_written()
-  Stdin.after(1s, "\x03")
+  Stdin.stays_open = false
   expect main() == 130
 }
 
-test "the terminal is put back after SIGTERM" {
+test "a signal stops the board without asking, and the terminal is put back" {
   run_as_written()  // If the signal were lost, the program would rightly keep running.
-  Signals.after(1s, :term)
+  signal: SignalKind = each(:term, :int, :hup)
+  Signals.after(1s, signal)
   _ = main()
-  expect Terminal.mode is :normal and Signals.exit_signal == :term
+  expect Terminal.mode is :normal and Signals.exit_signal == signal
 }
 
 test "it says so if there's no terminal" {
@@ -41,8 +42,8 @@ test "it says so if there's no terminal" {
 test "the options set the counters" {
   run_as_written()
   Env.arguments = ["--clerks", "4"]
-  Stdin.after(1s, "\x03")
-  expect main() == 130 and Stdout.out.contains("1-7")
+  Stdin.after(1s, "qy")
+  expect main() == 0 and Stdout.out.contains("1-7")
 }
 
 test "a step with no counter, a tenth counter and a negative limit are refused" {
