@@ -41,4 +41,9 @@ fn main() {
   run_board("wwwa".repeat(75), "Documents queue: 298")
   run_board("w", "Number 301 is issued")
   run_board("H12\r", "Number 12's place is held")
+
+  _ = tasks.sleep(2s)  // A counter can't finish sooner after its call.
+  run_board("1b1\r", "Number 1 is sent back to Documents")
+  run_board("uy", "That's undone")
+  run_board("h1\x03", "Switch the board off?")
 }
