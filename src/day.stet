@@ -54,7 +54,6 @@ pub proof fn sent_back_family_finishes_again(day: Day, at: Size, id: TicketId, s
     }
 
   every_start_has_an_outcome(day.setup, day.events, at + 1)
-  only_a_send_back_takes_progress(day.setup, day.events[..at + 1], id)
   passing_a_step_takes_its_finish(day.setup, day.events, at + 1, day.events.size, id, step)
 }
 

@@ -71,11 +71,5 @@ proof fn passing_a_step_takes_its_finish(
 
   if from < to {
     passing_a_step_takes_its_finish(setup, events, from, to - 1, id, step)
-    prove if outcome(setup, events[..to]) is some((end, _)) {
-      outcome(setup, events[..to - 1]) is some((middle, _))
-        and if rules.progress(middle.tickets, id) <= Int(step) < rules.progress(end.tickets, id) {
-          is_finish_of(setup, events, to - 1, id, step)
-        }
-    }
   }
 }
