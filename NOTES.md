@@ -1,27 +1,36 @@
 # Notes
 
 ## Open questions
-There are none.
+- Should a reference be hidden while it's typed? The room can read the question too. For now its digits show until Enter, so that the attendant can see a slip. Nothing else on the screen ever has one.
+- Which time counts when a booking is checked in again after `x`, if a restart has changed the list since? For now it's the new list's, and a reference that has left the list is refused.
 
 ## Rules that must always hold
 1. My number is never called to two counters at once.
 2. I'm never sent past a step that I haven't finished. If I'm sent back, I finish that step and every later one again before I'm registered, unless the `b` is undone.
 3. If I step out, miss a call or am sent back, I keep the seniority that I had.
-4. As a walk-in, I'm overtaken by appointments no more than the set number of times in my whole visit.
+4. As a walk-in, even an early or a late one, I'm overtaken by appointments no more than the set number of times in my whole visit.
 5. I'm never left waiting while an open counter for my step is free.
 6. My number is never lost, or given to another family that day.
 7. Sending another family back never changes my step, or takes me from a counter.
 8. An undo moves me forward only if it undoes a `b` that named me, and only by the step that the `b` took away.
 9. No key switches the board off, except a `y` when it asks whether to.
+10. A booking never gives priority to two numbers at once, never earlier than 15 minutes before its time, and never to a family that checked in late.
+11. A booking that hasn't been checked in never changes who's called, or when.
+12. An undo never takes back my check-in, or my becoming an appointment. Once my booking has been checked in again for another number, I'm a walk-in for good.
 
 ## Other rules
-- The board doesn't know the times of appointments. The door attendant decides who has one, and their seniority starts when they get a number.
+- Without a list of bookings, the door attendant decides who has an appointment. With or without one, seniority starts when a family gets its number.
+- A list's times have exactly the form `09:30`. A heading, a field in quotes and a row of bare commas are bad lines, and only the first bad line is reported. Seven digits are never a reference, even if the first is a zero.
+- With a list that has nothing for today, `a` still asks for a reference, and the line about bookings still shows.
+- A booked time that a change of the clocks repeats or skips is taken as the later choice, like the closing time.
+- A booking that's checked in again is early, on time or late by the time of that second check-in. Until then, the number that went home keeps it, and has its standing back if it returns.
+- An early family becomes an appointment without a word in the status line, and stays one if the clock is then set back. While it sits out a missed call, it's marked "missed" in place of "early".
 - A family isn't overtaken while it's away, and it keeps the count that it had.
 - A family that returns or is sent back doesn't displace one that has already been called.
 - A family that's sent back keeps its kind and its count of overtakes, and its missed calls are forgotten. Unless its place is held, it's in line at once, even if it had just missed a call.
 - A service that `b` breaks off isn't timed, and the times that were already recorded stay.
 - While a question is open, the digits answer it and free no counter. It stays open after a wrong number.
-- Digits straight after `w` or `a` free counters, so `w12` typed for `h12` frees counters 1 and 2. `b` is the remedy.
+- Digits straight after `w`, or after `a` with no list, free counters, so `w12` typed for `h12` frees counters 1 and 2. `b` is the remedy.
 - Capital letters work as small ones do.
 - A key that does nothing may be a mistyped command, so the digits after it free no counter until Enter or Esc is pressed, or another question has been closed. The letters still work.
 - A counter's key is refused within two seconds of its call, and while the key is held down, whatever else is typed. Presses less than 0.7 s apart count as holding it, and time that's spent saving is left out of that gap. Both go by the wall clock, so a press can get through just as that's corrected.
@@ -31,8 +40,8 @@ There are none.
 - The door's warning is advice. A number can still be issued, and counters keep calling after closing time.
 - A range is the time until the number's next call. Its ends use the means of the quicker and the slower half of each step's last ten services, and the door's warning uses the mean of all ten. The longest counts as no more than three times the second longest.
 - The day starts with guesses of 2 to 6 minutes for documents, 5 to 11 for a clerk and 2 to 4 for signing.
-- Estimates suppose that nobody else arrives, that held places stay held and that closed counters stay closed. A number whose step has no open counter shows "paused".
-- The ranges and the door's warning must stay at least as accurate as the table in README.md requires.
+- Estimates suppose that nobody arrives but the bookings to come, that held places stay held and that closed counters stay closed. A number whose step has no open counter shows "paused".
+- The ranges and the door's warning must stay at least as accurate as the tables in README.md require.
 - The day changes with the local date, and starts empty, at number 1, so held places end with it. A key that's pressed as it changes is dropped, since it was meant for the old board.
 - A resumed day keeps the counters and the overtaking limit that it began with. A new closing time applies at once.
 - If a save fails, the board carries on, shows NOT SAVED and keeps trying. If it still fails at quitting or at midnight, the program ends with an error.
