@@ -1,7 +1,7 @@
 // The state of the interface, and what the staff can do to it.
 import zone { Zone }
-import ./board { Action, Board, Refusal }
-import ./day { Day }
+import ./board { Action, Refusal }
+import ./day { Day, Event }
 import ./door { Advice }
 import ./forecast { Wait }
 import ./prompt { Prompt, parse_number }
@@ -149,7 +149,7 @@ pub fn App.ask_to_undo(edit self) {
     return @refuse("There's nothing to undo. To cancel a number, press x.")
   }
 
-  @ask(:undo("{@clock(event.time)} {describe(event.action, @day.board)}"))
+  @ask(:undo("{@clock(event.time)} {@describe(event)}"))
 }
 
 pub fn App.undo(edit self, now: Moment) {
@@ -175,15 +175,21 @@ fn App.act(edit self, action: Action, now: Moment) -> Bool {
   }
 
   @revision += 1
-  @notice = :done(describe(action, @day.board))
+  @notice = :done(@describe(Event { time: now, action }))
   @look_ahead(now)
   true
 }
 
-// Says what an action did, given the board after it.
-fn describe(action: Action, board: Board) -> Text {
-  match action {
+// Says what an event did, once it's on the board.
+fn App.describe(self, event: Event) -> Text {
+  board = @day.board
+  match event.action {
     :issue(kind) => "Number {board.tickets.size} is issued ({kind.title})."
+    :check_in(booking) => {
+      number = board.tickets.size
+      "Number {number} is issued ({board.tickets[number - 1].kind.title}). "
+        + "It's {booking.timing(event.time).title} for its booking at {@clock(booking.time)}."
+    }
     :finish(counter) => "Counter {counter + 1} has finished."
     :miss(id) if board.tickets[id].status is :held =>
       "Number {id + 1} keeps missing its call, so its place is held."

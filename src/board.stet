@@ -1,5 +1,6 @@
 // The queue and the counters. Every change goes through `Board.apply`, whose claims are the rules.
 // There are no ports here, so the caller says what time it is.
+import ./booking { Booking }
 import ./rules
 import ./ticket { CounterId, Kind, Status, Step, Ticket, TicketId }
 
@@ -20,6 +21,7 @@ pub type Action =
   | open_or_close(CounterId)
   | repeat_call(CounterId)  // makes that counter's call a new one, if it has any
   | send_back(TicketId)     // to the last step that the family finished
+  | check_in(Booking)       // issues a number, which takes the booking over from any earlier one
 
 pub table Refusal | message: Str {
   no_such_counter | "There's no such counter."
@@ -97,7 +99,21 @@ fn Board.record(edit self, action: Action, now: Moment) {
     :open_or_close(counter) => @open_or_close(counter)
     :repeat_call(counter) => @repeat_call(counter, now)
     :send_back(id) => @send_back(id)
+    :check_in(booking) => @check_in(booking, now)
   }
+}
+
+// It's for the door to refuse a booking that's in use. The board can't, since an undo plays a
+// second check-in again without the `withdraw` that allowed it.
+fn Board.check_in(edit self, booking: Booking, now: Moment) {
+  for edit ticket in @tickets {
+    if ticket.has_booking(booking.reference) {
+      ticket.kind = :walk_in
+      ticket.check_in = none
+    }
+  }
+
+  @tickets.push(Ticket.for_booking(booking, now))
 }
 
 fn Board.finish(edit self, counter: CounterId) {

@@ -140,3 +140,19 @@ test "a family that's sent back has its missed calls forgotten" {
     board.apply(:recall, opening + 2m * (round + 1))
   }
 }
+
+fn check_in(reference: Size, booked_in: Duration) -> Action {
+  :check_in(Booking { reference, time: opening + booked_in })
+}
+
+fn Board.kinds(self) -> List<Kind> { @tickets.map(ticket => ticket.kind) }
+
+test "only a family that checks in on time is an appointment" {
+  board = after([check_in(1, 16m), check_in(2, 15m), check_in(3, -10m), check_in(4, -11m)])
+  expect board.kinds() == [:walk_in, :appointment, :appointment, :walk_in]
+}
+
+test "a booking that's checked in again leaves its old number a walk-in" {
+  board = after([check_in(7, 0s), check_in(8, 0s), :withdraw(0), check_in(7, 0s), :come_back(0)])
+  expect board.kinds() == [:walk_in, :appointment, :appointment]
+}

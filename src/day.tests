@@ -48,9 +48,13 @@ test "undos go back through the boards that there were" (seed: Int) {
     }
 
     before = day
-    action = random_action(edit rng, day.board)
+    action = random_action(edit rng, day.board, now)
     day.apply(action, now) catch _ { continue }
-    if action is :issue(_) | :recall { earlier.clear() } else { earlier.push(before) }
+    if action is :issue(_) | :check_in(_) | :recall {
+      earlier.clear()
+    } else {
+      earlier.push(before)
+    }
   }
 }
 
@@ -59,16 +63,16 @@ test "undoing a whole day leaves every number at the first step" (seed: Int) {
   var day = Day.new(random_setup(edit rng))
   for _ in 0..200 {
     now += random_pause(edit rng)
-    day.apply(random_action(edit rng, day.board), now) catch _ {}
+    day.apply(random_action(edit rng, day.board, now), now) catch _ {}
   }
 
-  kinds = day.board.tickets.map(ticket => ticket.kind)
+  standings = day.board.tickets.map(ticket => (ticket.kind, ticket.check_in))
   while day.events.find_last_where(event => event.can_be_undone()) is some(at) {
     // The event goes even if its undo is refused, so that the earlier ones are reached.
     day.undo(now) catch _ { day = day.without_event(at) }
   }
 
-  expect day.board.tickets.map(ticket => ticket.kind) == kinds
+  expect day.board.tickets.map(ticket => (ticket.kind, ticket.check_in)) == standings
   expect day.board.counters.all(counter => counter.is_open)
   for ticket in day.board.tickets {
     expect ticket.step == :documents and ticket.status is :waiting | :called(_)
@@ -84,9 +88,11 @@ test "a counter that an action left alone keeps its family when that's undone" (
   for _ in 0..100 {
     now += random_pause(edit rng)
     counters = day.board.counters
-    action = random_action(edit rng, day.board)
+    action = random_action(edit rng, day.board, now)
     day.apply(action, now) catch _ { continue }
-    if action is not :issue(_) | :recall { (before, after) = (counters, day.board.counters) }
+    if action is not :issue(_) | :check_in(_) | :recall {
+      (before, after) = (counters, day.board.counters)
+    }
 
     var undone = copy day
     has_called_since = day.board.counters != after
@@ -114,7 +120,7 @@ test "a service is only ever timed by how long its number was on the tile" (seed
       continue
     }
 
-    action = random_action(edit rng, day.board)
+    action = random_action(edit rng, day.board, now)
     day.apply(action, now) catch _ { continue }
     var expected = copy before.service_times
     if action is :finish(id) {

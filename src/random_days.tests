@@ -1,6 +1,7 @@
 // Random offices and actions, for the tests that play whole days.
 import random
 import ./board { Action, Board }
+import ./booking { Booking }
 import ./day { Setup }
 import ./ticket { Step }
 
@@ -11,10 +12,10 @@ pub fn random_setup(edit rng: random.Rng) -> Setup {
 }
 
 // Some of these name a counter or a number that doesn't exist.
-pub fn random_action(edit rng: random.Rng, board: Board) -> Action {
+pub fn random_action(edit rng: random.Rng, board: Board, now: Moment) -> Action {
   counter = rng.below(board.counters.size + 1)
   id = rng.below(board.tickets.size + 1)
-  match rng.below(21) {
+  match rng.below(23) {
     0..=1 => :issue(:walk_in)
     2 => :issue(:appointment)
     3..=8 => :finish(counter)
@@ -24,8 +25,14 @@ pub fn random_action(edit rng: random.Rng, board: Board) -> Action {
     16..=17 => :come_back(id)
     18 => :withdraw(id)
     19 => :send_back(id)
+    20..=21 => :check_in(random_booking(edit rng, now))
     else => :open_or_close(counter)
   }
+}
+
+// There are few references, so that they're often checked in again.
+fn random_booking(edit rng: random.Rng, now: Moment) -> Booking {
+  Booking { reference: rng.below(8), time: now.round_down(1m) + 1m * rng.between(-20, 40) }
 }
 
 // Mostly a short while, but it can be nothing, and now and then the clock is set back.

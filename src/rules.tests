@@ -6,6 +6,7 @@ import ./ticket { Step }
 
 data Family {
   has_appointment: Bool,
+  reference: Int? = none,
   steps_done: Int = 0,
   counter: Int? = none,
   recall_minute: Int? = none,
@@ -25,6 +26,7 @@ fn Model.family_at(self, counter: Int) -> Size? {
 fn Model.act(edit self, action: Action, minute: Int) -> Bool {
   match action {
     :issue(kind) => @families.push(Family { has_appointment: kind is :appointment })
+    :check_in(booking) => @check_in(booking.reference, booking.time.seconds() / 60, minute)
     :finish(counter) => {
       id = @family_at(counter) else return false
       edit family = @families[id]
@@ -49,6 +51,14 @@ fn Model.act(edit self, action: Action, minute: Int) -> Bool {
   }
 
   true
+}
+
+fn Model.check_in(edit self, reference: Int, booked_minute: Int, minute: Int) {
+  for edit family in @families {
+    if family.reference == reference { family.has_appointment = false }
+  }
+
+  @families.push(Family { has_appointment: -15 <= minute - booked_minute <= 10, reference })
 }
 
 fn Family.act(edit self, action: Action, minute: Int) -> Bool {
@@ -104,9 +114,10 @@ fn Model.call_to(edit self, counter: Int) {
 fn compare_for_a_day(edit rng: random.Rng, steps: [Step], limit: Size) {
   var board = Board.new(steps, limit), model = Model { steps, limit }
   for minute in 0..300 {
-    action = random_action(edit rng, board)
+    now = Moment.epoch() + 1m * minute
+    action = random_action(edit rng, board, now)
     var is_accepted = true
-    board.apply(action, Moment.epoch() + 1m * minute) catch _ { is_accepted = false }
+    board.apply(action, now) catch _ { is_accepted = false }
     expect is_accepted == model.act(action, minute)
     for id, counter in board.counters {
       model.call_to(id)
@@ -114,6 +125,8 @@ fn compare_for_a_day(edit rng: random.Rng, steps: [Step], limit: Size) {
       expect counter.is_open != model.closed.has(id)
     }
 
+    expect board.tickets.map(ticket => ticket.kind is :appointment)
+      == model.families.map(family => family.has_appointment)
     expect board.tickets.map(ticket => (Int(ticket.overtaken), ticket.status is :held))
       == model.families.map(
         family => (family.overtaken_by.size, family.is_held and not family.has_left)

@@ -14,7 +14,7 @@ test "a day is loaded just as it was saved, undos included" (seed: Int) {
       if rng.chance(0.1) {
         day.undo(now) catch _ {}
       } else {
-        day.apply(random_action(edit rng, day.board), now) catch _ {}
+        day.apply(random_action(edit rng, day.board, now), now) catch _ {}
       }
     }
 

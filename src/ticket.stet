@@ -1,4 +1,5 @@
 // One family's visit: the steps that it takes, and where it has got to.
+import ./booking { Booking, Reference }
 
 // A missed number sits out this long, so that the next free counter doesn't just call it again.
 pub const recall_delay = 2m
@@ -28,8 +29,12 @@ pub type Status =
   | registered
   | withdrawn  // gone home without finishing, and off the screen
 
+pub data CheckIn { booking: Booking, time: Moment }
+
 pub data Ticket {
   kind: Kind,
+  // Is none if the family came with no booking, or another number has taken its booking over.
+  check_in: CheckIn? = none,
   // The first step that the family hasn't finished, or the last one once it's registered.
   step: Step = :documents,
   status: Status = :waiting,
@@ -37,6 +42,17 @@ pub data Ticket {
   overtaken: Size = 0,
   // The calls that it has missed since it was last seen or sent back.
   misses: Size = 0,
+}
+
+pub fn Ticket.for_booking(booking: Booking, now: Moment) -> Ticket {
+  Ticket {
+    kind: if booking.timing(now) is :on_time { :appointment } else { :walk_in },
+    check_in: CheckIn { booking, time: now },
+  }
+}
+
+pub fn Ticket.has_booking(self, reference: Reference) -> Bool {
+  @check_in is some(check_in) and check_in.booking.reference == reference
 }
 
 pub fn Ticket.is_waiting_for(self, step: Step) -> Bool { @status is :waiting and @step == step }

@@ -449,7 +449,7 @@ test "whatever has happened since, any finish can be put right at no cost to oth
   var day = Day.new(random_setup(edit rng))
   for minute in 0..rng.below(150) {
     room.now = opening + 1m * minute
-    day.apply(random_action(edit rng, day.board), room.now) catch _ {}
+    day.apply(random_action(edit rng, day.board, room.now), room.now) catch _ {}
   }
 
   for id, ticket in day.board.tickets {
