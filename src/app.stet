@@ -38,13 +38,16 @@ pub type App {
   }
 
 pub fn App.new(take day: Day, take zone: Zone, closing: Moment, now: Moment) -> App {
-  App {
+  var app = App {
     waits: forecast.waits(day, now),
     advice: door.advice(day, closing, now),
     day,
     zone,
     closing,
   }
+
+  app.promote_early_families(now)
+  app
 }
 
 pub fn App.issue(edit self, kind: Kind, now: Moment) { _ = @act(:issue(kind), now) }
@@ -100,8 +103,16 @@ pub fn App.tick(edit self, now: Moment) {
   claim rules.advances_nobody(old @day.board.tickets, @day.board.tickets)
   claim rules.new_calls_start_at(old @day.board.counters, @day.board.counters, now)
 
+  @promote_early_families(now)
   if @day.board.tickets.any(ticket => ticket.is_due_for_recall(now)) { _ = @act(:recall, now) }
   @look_ahead(now)
+}
+
+// This leaves the notice alone, since the attendant may still be reading a new number from it.
+fn App.promote_early_families(edit self, now: Moment) {
+  if not @day.board.tickets.any(ticket => ticket.is_due_for_promotion(now)) { return }
+  @day.apply(:promote, now) catch _ { panic("early families can always be promoted") }
+  @revision += 1
 }
 
 fn App.look_ahead(edit self, now: Moment) {
@@ -169,6 +180,7 @@ pub fn App.refuse(edit self, reason: Str) { @notice = :refused(reason) }
 
 // Returns false if the board refused.
 fn App.act(edit self, action: Action, now: Moment) -> Bool {
+  @promote_early_families(now)  // A key may come between a family's moment and the next tick.
   @day.apply(action, now) catch refusal {
     @refuse(refusal.message)
     return false
@@ -190,6 +202,7 @@ fn App.describe(self, event: Event) -> Text {
       "Number {number} is issued ({board.tickets[number - 1].kind.title}). "
         + "It's {booking.timing(event.time).title} for its booking at {@clock(booking.time)}."
     }
+    :promote => "Early families are now appointments."
     :finish(counter) => "Counter {counter + 1} has finished."
     :miss(id) if board.tickets[id].status is :held =>
       "Number {id + 1} keeps missing its call, so its place is held."

@@ -22,6 +22,7 @@ pub type Action =
   | repeat_call(CounterId)  // makes that counter's call a new one, if it has any
   | send_back(TicketId)     // to the last step that the family finished
   | check_in(Booking)       // issues a number, which takes the booking over from any earlier one
+  | promote                 // makes appointments of the early families that are due
 
 pub table Refusal | message: Str {
   no_such_counter | "There's no such counter."
@@ -100,6 +101,7 @@ fn Board.record(edit self, action: Action, now: Moment) {
     :repeat_call(counter) => @repeat_call(counter, now)
     :send_back(id) => @send_back(id)
     :check_in(booking) => @check_in(booking, now)
+    :promote => @promote(now)
   }
 }
 
@@ -114,6 +116,12 @@ fn Board.check_in(edit self, booking: Booking, now: Moment) {
   }
 
   @tickets.push(Ticket.for_booking(booking, now))
+}
+
+fn Board.promote(edit self, now: Moment) {
+  for edit ticket in @tickets {
+    if ticket.is_due_for_promotion(now) { ticket.kind = :appointment }
+  }
 }
 
 fn Board.finish(edit self, counter: CounterId) {

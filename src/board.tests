@@ -156,3 +156,22 @@ test "a booking that's checked in again leaves its old number a walk-in" {
   board = after([check_in(7, 0s), check_in(8, 0s), :withdraw(0), check_in(7, 0s), :come_back(0)])
   expect board.kinds() == [:walk_in, :appointment, :appointment]
 }
+
+test "an early family becomes an appointment wherever it is, and nothing else changes" {
+  // Number 3 is early, and has been overtaken once.
+  arrivals: List<Action> = [walk_in, walk_in, check_in(7, 30m), appointment, :finish(0)]
+  move: Action = each(:recall, :finish(1), :hold(2), :withdraw(2))
+  var board = after(arrivals + [move]), expected = copy board.tickets
+  counters = board.counters
+  board.apply(:promote, opening + 15m - 1us)
+  expect board.tickets == expected and expected[2].overtaken == 1
+  board.apply(:promote, opening + each(15m, 3h))
+  expected[2].kind = :appointment
+  expect board.tickets == expected and board.counters == counters
+}
+
+test "a family that was late, or has lost its booking, never becomes an appointment" {
+  var board = after([check_in(7, -11m), check_in(8, 30m), :withdraw(1), check_in(8, 30m)])
+  board.apply(:promote, opening + each(-20m, 0s, 15m))
+  expect board.kinds()[..2] == [:walk_in, :walk_in]
+}

@@ -117,10 +117,10 @@ fn play(edit board: Board, edit service_times: ServiceTimes, event: Event) {
   }
 }
 
-// An issued number is in a family's hand, so taking it back could give it to two families. A recall
-// or a repeated call isn't the staff's doing, and would only happen again.
+// An issued number is in a family's hand, so taking it back could give it to two families. A
+// promotion, a recall or a repeated call isn't the staff's doing, and would only happen again.
 fn Event.can_be_undone(self) -> Bool {
-  not (@action is :issue(_) | :check_in(_) | :recall | :repeat_call(_))
+  not (@action is :issue(_) | :check_in(_) | :promote | :recall | :repeat_call(_))
 }
 
 pub fn Day.event_to_undo(self) -> Event? { @events.last_where(event => event.can_be_undone()) }

@@ -50,7 +50,7 @@ test "undos go back through the boards that there were" (seed: Int) {
     before = day
     action = random_action(edit rng, day.board, now)
     day.apply(action, now) catch _ { continue }
-    if action is :issue(_) | :check_in(_) | :recall {
+    if action is :issue(_) | :check_in(_) | :promote | :recall {
       earlier.clear()
     } else {
       earlier.push(before)
@@ -90,7 +90,7 @@ test "a counter that an action left alone keeps its family when that's undone" (
     counters = day.board.counters
     action = random_action(edit rng, day.board, now)
     day.apply(action, now) catch _ { continue }
-    if action is not :issue(_) | :check_in(_) | :recall {
+    if action is not :issue(_) | :check_in(_) | :promote | :recall {
       (before, after) = (counters, day.board.counters)
     }
 

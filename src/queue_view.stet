@@ -51,6 +51,8 @@ fn queue_row(id: TicketId, ticket: Ticket, wait: Wait?) {
       ui.label(" missed")
     } else if ticket.kind is :appointment {
       ui.label(" appt")
+    } else if ticket.is_early() {
+      ui.label(" early")
     }
 
     ui.spacer()

@@ -15,7 +15,7 @@ pub fn random_setup(edit rng: random.Rng) -> Setup {
 pub fn random_action(edit rng: random.Rng, board: Board, now: Moment) -> Action {
   counter = rng.below(board.counters.size + 1)
   id = rng.below(board.tickets.size + 1)
-  match rng.below(23) {
+  match rng.below(24) {
     0..=1 => :issue(:walk_in)
     2 => :issue(:appointment)
     3..=8 => :finish(counter)
@@ -26,6 +26,7 @@ pub fn random_action(edit rng: random.Rng, board: Board, now: Moment) -> Action 
     18 => :withdraw(id)
     19 => :send_back(id)
     20..=21 => :check_in(random_booking(edit rng, now))
+    22 => :promote
     else => :open_or_close(counter)
   }
 }

@@ -36,7 +36,7 @@ pub spec fn called_tickets_are_shown(counters: [Counter], tickets: [Ticket]) -> 
 
 pub spec fn is_allowed(was: Board, action: Action) -> Bool {
   match action {
-    :issue(_) | :check_in(_) | :recall | :repeat_call(_) => true
+    :issue(_) | :check_in(_) | :promote | :recall | :repeat_call(_) => true
     :open_or_close(counter) => counter < was.counters.size
     :miss(id) => id < was.tickets.size and was.tickets[id].status is :called(_)
     :finish(counter) => counter < was.counters.size and was.counters[counter].call is not none
@@ -267,7 +267,7 @@ pub spec fn only_calls(was: [Ticket], now: [Ticket]) -> Bool {
 }
 
 spec fn is_permanent(event: Event) -> Bool {
-  event.action is :issue(_) | :check_in(_) | :recall | :repeat_call(_)
+  event.action is :issue(_) | :check_in(_) | :promote | :recall | :repeat_call(_)
 }
 
 pub spec fn is_event_to_undo(events: [Event], at: Int) -> Bool {

@@ -7,6 +7,7 @@ import ./ticket { Step }
 data Family {
   has_appointment: Bool,
   reference: Int? = none,
+  early_until: Int? = none,
   steps_done: Int = 0,
   counter: Int? = none,
   recall_minute: Int? = none,
@@ -27,6 +28,12 @@ fn Model.act(edit self, action: Action, minute: Int) -> Bool {
   match action {
     :issue(kind) => @families.push(Family { has_appointment: kind is :appointment })
     :check_in(booking) => @check_in(booking.reference, booking.time.seconds() / 60, minute)
+    :promote => for edit family in @families {
+      if family.early_until is some(due) and due <= minute {
+        family.has_appointment = true
+        family.early_until = none
+      }
+    }
     :finish(counter) => {
       id = @family_at(counter) else return false
       edit family = @families[id]
@@ -55,10 +62,17 @@ fn Model.act(edit self, action: Action, minute: Int) -> Bool {
 
 fn Model.check_in(edit self, reference: Int, booked_minute: Int, minute: Int) {
   for edit family in @families {
-    if family.reference == reference { family.has_appointment = false }
+    if family.reference == reference {
+      family.has_appointment = false
+      family.early_until = none
+    }
   }
 
-  @families.push(Family { has_appointment: -15 <= minute - booked_minute <= 10, reference })
+  @families.push(Family {
+    has_appointment: -15 <= minute - booked_minute <= 10,
+    reference,
+    early_until: if minute < booked_minute - 15 { booked_minute - 15 } else { none },
+  })
 }
 
 fn Family.act(edit self, action: Action, minute: Int) -> Bool {
@@ -125,8 +139,8 @@ fn compare_for_a_day(edit rng: random.Rng, steps: [Step], limit: Size) {
       expect counter.is_open != model.closed.has(id)
     }
 
-    expect board.tickets.map(ticket => ticket.kind is :appointment)
-      == model.families.map(family => family.has_appointment)
+    expect board.tickets.map(ticket => (ticket.kind is :appointment, ticket.is_early()))
+      == model.families.map(family => (family.has_appointment, family.early_until is not none))
     expect board.tickets.map(ticket => (Int(ticket.overtaken), ticket.status is :held))
       == model.families.map(
         family => (family.overtaken_by.size, family.is_held and not family.has_left)

@@ -55,6 +55,18 @@ pub fn Ticket.has_booking(self, reference: Reference) -> Bool {
   @check_in is some(check_in) and check_in.booking.reference == reference
 }
 
+// It came early for its booking, and hasn't become an appointment yet.
+pub fn Ticket.is_early(self) -> Bool {
+  @kind is :walk_in
+    and @check_in is some(check_in)
+    and check_in.booking.timing(check_in.time) is :early
+}
+
+// It's due however long ago its moment passed, since the board may have been off.
+pub fn Ticket.is_due_for_promotion(self, now: Moment) -> Bool {
+  @is_early() and @check_in is some(check_in) and check_in.booking.timing(now) is not :early
+}
+
 pub fn Ticket.is_waiting_for(self, step: Step) -> Bool { @status is :waiting and @step == step }
 
 pub fn Ticket.is_over(self) -> Bool { @status is :registered | :withdrawn }
