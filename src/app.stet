@@ -1,6 +1,7 @@
 // The state of the interface, and what the staff can do to it.
 import zone { Zone }
 import ./board { Action, Refusal }
+import ./booking { Booking }
 import ./day { Day, Event }
 import ./door { Advice }
 import ./forecast { Wait }
@@ -19,6 +20,8 @@ pub type Notice = quiet | done(Text) | refused(Text)
 
 pub type App {
   pub readonly day: Day,
+  // This day's part of the list, or none if there's no list.
+  pub readonly bookings: List<Booking>?,
   pub readonly zone: Zone,
   pub readonly closing: Moment,
   pub readonly waits: List<Wait?>,
@@ -37,11 +40,18 @@ pub type App {
     @revision > old @revision or (@revision == old @revision and @day == old @day)
   }
 
-pub fn App.new(take day: Day, take zone: Zone, closing: Moment, now: Moment) -> App {
+pub fn App.new(
+  take day: Day,
+  take bookings: List<Booking>?,
+  take zone: Zone,
+  closing: Moment,
+  now: Moment,
+) -> App {
   var app = App {
     waits: forecast.waits(day, now),
     advice: door.advice(day, closing, now),
     day,
+    bookings,
     zone,
     closing,
   }

@@ -2,6 +2,7 @@
 
 const max_earliness = 15m
 const max_lateness = 10m
+const max_reference_digits = 6
 
 pub type Reference = Int where 0 <= it <= 999_999
 
@@ -18,4 +19,8 @@ pub table Timing | title: Str {
 pub fn Booking.timing(self, arrival: Moment) -> Timing {
   if @time - arrival > max_earliness { return :early }
   if arrival - @time < max_lateness + 1m { :on_time } else { :late }
+}
+
+pub fn parse_reference(digits: [u8]) -> Reference? {
+  if digits.size <= max_reference_digits { Reference.of(try digits.parse_digits(10)) } else { none }
 }

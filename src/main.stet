@@ -10,6 +10,8 @@ import time { Date, TimeOfDay }
 import zone { LocalTime, Zone }
 import extra/term_ui as ui
 import ./app { App }
+import ./booking { Booking }
+import ./booking_list { Entry }
 import ./day { Day, Setup, max_counters }
 import ./storage
 import ./ticket { Step }
@@ -23,9 +25,12 @@ data Options {
   overtakes: Size = 2,  // how often appointments may overtake one walk-in
   closes: TimeOfDay = TimeOfDay { hour: 16, minute: 0, second: 0, ms: 0 },  // the closing time
   save: cli.File?,  // keep the day in this folder, so that a restart loses nobody's place
+  bookings: cli.File?,  // check appointments in against lines such as 2027-03-01,09:30,417
 } where documents + clerks + officers <= max_counters, "the keys 1 to 9 allow nine counters in all"
 
-Options is cli.Cli { closes as "--closes HH:MM", save as "--save FOLDER" }
+Options is cli.Cli {
+  closes as "--closes HH:MM", save as "--save FOLDER", bookings as "--bookings FILE"
+}
 
 type CounterCount = Int where 1 <= it <= 7
 
@@ -63,9 +68,10 @@ pub fn main() -> u8 {
 }
 
 fn run(options: Options, local: Zone) -> u8 {
+  list = if options.bookings is some(file) { some(read_list(file.path())) } else { none }
   _lock = if options.save is some(folder) { some(lock(folder.path())) } else { none }
   loop {
-    match run_day(options, local) {
+    match run_day(options, list, local) {
       :quit => return 0
       :interrupted => return 130  // as a shell reports Ctrl-C
       :new_day => {}
@@ -73,14 +79,15 @@ fn run(options: Options, local: Zone) -> u8 {
   }
 }
 
-fn run_day(options: Options, local: Zone) -> Ending {
+fn run_day(options: Options, list: List<Entry>?, local: Zone) -> Ending {
   now = Clock.now()
   date = local.to_local(now).date
   closing = moment_of(local, LocalTime { date, time: options.closes })
   setup = Setup { counters: options.counters(), max_overtakes: options.overtakes }
   folder = options.save?.path()
   day = load(folder, date) else Day.new(setup)
-  var state = State { app: App.new(day, local, closing, now), date, folder }
+  bookings = list.map(entries => bookings_on(date, entries, local))
+  var state = State { app: App.new(day, bookings, local, closing, now), date, folder }
   if state.app.day.setup != setup {
     state.app.refuse("Today keeps the counters and the overtaking limit that it began with.")
   }
@@ -91,6 +98,19 @@ fn run_day(options: Options, local: Zone) -> Ending {
   }
 
   ending
+}
+
+fn read_list(file: Path) -> List<Entry> {
+  contents = io.read(file) catch e { fail Failure { message: "can't read the bookings: {e}" } }
+  booking_list.parse(contents) catch e {
+    fail Failure { message: "line {e.number} of the bookings: {e.problem.message}" }
+  }
+}
+
+fn bookings_on(date: Date, entries: [Entry], local: Zone) -> List<Booking> {
+  entries
+    .filter(entry => entry.booked_for.date == date)
+    .map(entry => Booking { reference: entry.reference, time: moment_of(local, entry.booked_for) })
 }
 
 fn lock(folder: Path) -> io.Lock {

@@ -58,3 +58,14 @@ test "the closing time is local" {
   Stdin.after(1s, "qy")
   expect main() == 0 and Stdout.out.contains("closes at 17:45")
 }
+
+test "a booking's date and time are local" {
+  run_as_written()
+  Env.vars["TZ"] = "IST-5:30"
+  local = zone.local(system.time_zone())
+  Fs.files["list.csv"] = local.format("%Y-%m-%d,%H:%M,7", Clock.now()).into_bytes()
+  expected = local.format("1 to come, the earliest at %H:%M", Clock.now())
+  Env.arguments = ["--bookings", "list.csv"]
+  Stdin.after(1s, "qy")
+  expect main() == 0 and Stdout.out.contains(expected)
+}

@@ -2,6 +2,7 @@
 import extra/term_ui as ui
 import extra/tui { Color, Style }
 import ./app { App }
+import ./attendance
 import ./counter_view
 import ./keys
 import ./queue_view
@@ -18,6 +19,7 @@ pub fn show(edit app: App, now: Moment) {
     if app.save_problem is some(problem) { ui.label(" NOT SAVED: {problem}", style: alarm) }
     counter_view.show(app.day.board, columns, rows, now)
     queue_view.show(app.day.board.tickets, app.waits)
+    bookings_line(app, now)
     door_line(app)
     status_line(app)
     help_lines(app)
@@ -32,6 +34,15 @@ fn heading(app: App, now: Moment) {
     if issued > 0 { ui.label("last number issued: {issued} · ") }
     ui.label("{app.clock(now)} · closes at {app.clock(app.closing)}")
   })
+}
+
+// The room can read this, so it has no references.
+fn bookings_line(app: App, now: Moment) {
+  bookings = app.bookings else return
+  absent = attendance.absent(bookings, app.day.board.tickets, now)
+  var to_come = "{absent.to_come.size} to come"
+  if absent.to_come.first() is some(time) { to_come.add(", the earliest at {app.clock(time)}") }
+  ui.label(" Bookings: {to_come} · {absent.no_shows.with_noun("no-show", "no-shows")}")
 }
 
 fn door_line(app: App) {

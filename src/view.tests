@@ -2,6 +2,7 @@
 import random
 import zone { Zone }
 import extra/tui
+import ./booking { Booking }
 import ./day { Day, Setup }
 import ./random_days { random_action, random_setup }
 import ./ticket { Step }
@@ -14,9 +15,14 @@ type Room { app: App, session: ui.Session, now: Moment }
 // A registry with one counter for each step.
 fn Room.new() -> Room { Room.with_counters(Step.all) }
 
-fn Room.with_counters(counters: [Step], max_overtakes: Size = 2) -> Room {
+fn Room.with_counters(
+  counters: [Step],
+  max_overtakes: Size = 2,
+  bookings: List<Booking>? = none,
+) -> Room {
+  day = Day.new(Setup { counters, max_overtakes })
   Room {
-    app: App.new(Day.new(Setup { counters, max_overtakes }), Zone.new_utc(), opening + 7h, opening),
+    app: App.new(day, bookings, Zone.new_utc(), opening + 7h, opening),
     session: ui.Session.new((80, 24)),
     now: opening,
   }
@@ -453,7 +459,7 @@ test "whatever has happened since, any finish can be put right at no cost to oth
   }
 
   for id, ticket in day.board.tickets {
-    room.app = App.new(day, Zone.new_utc(), opening + 7h, room.now)
+    room.app = App.new(day, none, Zone.new_utc(), opening + 7h, room.now)
     if ticket.status is :withdrawn { _ = room.press("r{id + 1}\r") }
     var expected = room.progress()
     while expected[id] > 0 {
@@ -538,4 +544,23 @@ test "whatever is being asked, only a yes to the question about quitting quits" 
     _ = room.press("w{opener}{key}{key}")
     expect room.session.has_quit() == (opener == "q" and key is 'y' | 'Y')
   }
+}
+
+// Each booking is a reference, and how long after 09:00 it's booked for.
+fn Room.booked(bookings: [(Int, Duration)], max_overtakes: Size = 2) -> Room {
+  list = bookings.map(((reference, offset)) => Booking { reference, time: opening + offset })
+  Room.with_counters(Step.all, max_overtakes, list)
+}
+
+test "a booking is to come until it would be late, and then a no-show" {
+  var room = Room.booked([(1, 16m), (2, 15m), (3, -10m), (4, -11m)])
+  expect room.press("").contains("Bookings: 3 to come, the earliest at 08:50 · 1 no-show Door:")
+  expect room.wait(59s).contains("3 to come")
+  expect room.wait(1s).contains("2 to come, the earliest at 09:15 · 2 no-shows")
+  expect room.wait(26m).contains("Bookings: 0 to come · 4 no-shows")
+}
+
+test "without a list, a issues a number at once, and there's no line about bookings" {
+  screen = screen_after("a")
+  expect screen.contains("Number 1 is issued (appointment).") and not screen.contains("Bookings")
 }
