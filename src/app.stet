@@ -1,7 +1,8 @@
 // The state of the interface, and what the staff can do to it.
 import zone { Zone }
+import ./attendance
 import ./board { Action, Refusal }
-import ./booking { Booking }
+import ./booking { Booking, parse_reference }
 import ./day { Day, Event }
 import ./door { Advice }
 import ./forecast { Wait }
@@ -141,11 +142,11 @@ pub fn App.cancel(edit self) {
 }
 
 pub fn App.type_digit(edit self, digit: Int) {
-  if edit @prompt is some(:number(_, typed)) { typed.add_int(digit) }
+  if edit @prompt is some(:number(_, typed) | :reference(typed)) { typed.add_int(digit) }
 }
 
 pub fn App.erase_digit(edit self) {
-  if edit @prompt is some(:number(_, typed)) { _ = typed.pop() }
+  if edit @prompt is some(:number(_, typed) | :reference(typed)) { _ = typed.pop() }
 }
 
 // After a refusal the question stays open. If it closed, the digits of a second try would free
@@ -157,6 +158,24 @@ pub fn App.enter_number(edit self, now: Moment) {
   @prompt = :number(command, "")
   id = parsed else return @refuse(Refusal.no_such_number.message)
   if @act(command.action(id), now) { @prompt = none }
+}
+
+// This question stays open after a refusal too.
+pub fn App.enter_reference(edit self, now: Moment) {
+  some(:reference(typed)) = @prompt else return
+  if typed.is_empty() { return }
+  parsed = parse_reference(typed)
+  @prompt = :reference("")
+  reference = parsed else return @refuse("That reference isn't booked today. It's too long.")
+  bookings = @bookings else panic("only a board with a list asks for a reference")
+  booking = attendance.booking_to_check_in(bookings, @day.board.tickets, reference) catch reason {
+    return match reason {
+      :not_booked => @refuse("That reference isn't booked today.")
+      :checked_in(id) => @refuse("That booking is already checked in, as number {id + 1}.")
+    }
+  }
+
+  if @act(:check_in(booking), now) { @prompt = none }
 }
 
 pub fn App.open_or_close(edit self, counter: CounterId, now: Moment) {

@@ -1,6 +1,6 @@
-// Which of the day's bookings haven't been checked in.
-import ./booking { Booking }
-import ./ticket { Ticket }
+// Sets the day's bookings beside the numbers that have been issued for them.
+import ./booking { Booking, Reference }
+import ./ticket { Ticket, TicketId }
 
 // `to_come` has the booked times, the earliest first.
 pub data Absent { to_come: List<Moment>, no_shows: Size }
@@ -14,4 +14,19 @@ pub fn absent(bookings: [Booking], tickets: [Ticket], now: Moment) -> Absent {
     to_come: expected.map(booking => booking.time).sorted(),
     no_shows: unused.size - expected.size,
   }
+}
+
+pub type Unavailable = not_booked | checked_in(TicketId)
+
+// A reference stays used even if a restart has taken it off the list.
+pub fn booking_to_check_in(
+  bookings: [Booking],
+  tickets: [Ticket],
+  reference: Reference,
+) -> Booking {
+  holder =
+    tickets.find_where(ticket => ticket.has_booking(reference) and ticket.status is not :withdrawn)
+
+  if holder is some(id) { fail Unavailable.checked_in(id) }
+  bookings.first_where(booking => booking.reference == reference) else fail Unavailable.not_booked
 }

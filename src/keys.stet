@@ -71,7 +71,8 @@ pub fn press(edit app: App, key: Key, now: Moment) {
     app.prompt is not none
   }
 
-  claim if old app.prompt is some(:number(_, _) | :stray_key) and key is not :enter | :escape {
+  claim if old app.prompt is some(:number(_, _) | :reference(_) | :stray_key)
+      and key is not :enter | :escape {
     app.prompt is not none
   }
 
@@ -85,9 +86,10 @@ pub fn press(edit app: App, key: Key, now: Moment) {
     (none, :digit(digit)) if digit > 0 => app.free_counter(digit - 1, now)
     (none | some(:stray_key), :letter(letter)) => start_command(edit app, letter, now)
     (none, _) => app.ask(:stray_key)
-    (some(:number(_, _)), :digit(digit)) => app.type_digit(digit)
-    (some(:number(_, _)), :backspace) => app.erase_digit()
+    (some(:number(_, _) | :reference(_)), :digit(digit)) => app.type_digit(digit)
+    (some(:number(_, _) | :reference(_)), :backspace) => app.erase_digit()
     (some(:number(_, _)), :enter) => app.enter_number(now)
+    (some(:reference(_)), :enter) => app.enter_reference(now)
     (some(:counter_to_switch), :digit(digit)) if digit > 0 => app.open_or_close(digit - 1, now)
     (some(:undo(_)), :letter('y')) => app.undo(now)
     (some(:undo(_) | :quit), :letter('n')) => app.cancel()
@@ -98,6 +100,7 @@ pub fn press(edit app: App, key: Key, now: Moment) {
 fn start_command(edit app: App, letter: Char, now: Moment) {
   match letter {
     'w' => app.issue(:walk_in, now)
+    'a' if app.bookings is not none => app.ask(:reference(""))
     'a' => app.issue(:appointment, now)
     'c' => app.ask(:counter_to_switch)
     'u' => app.ask_to_undo()

@@ -57,6 +57,7 @@ type State {
   date: Date,
   folder: Path?,
   saved_revision: Size = 0,
+  attempted_revision: Size = 0,
   save_failed_at: MonotonicTime? = none,
   is_day_over: Bool = false,
 }
@@ -142,7 +143,8 @@ fn autosave(edit state: State) {
   has_just_failed = state.save_failed_at is some(failed_at)
     and Clock.monotonic() - failed_at < min_pause_before_retry
   is_time_to_retry = ui.every("retry", 2s) and not has_just_failed
-  if ui.has_changed("revision", "{state.app.revision}") or is_time_to_retry {
+  if state.attempted_revision != state.app.revision or is_time_to_retry {
+    state.attempted_revision = state.app.revision
     state.app.save_problem = none
     save_changes(edit state) catch e {
       state.app.save_problem = "{e}"

@@ -4,6 +4,7 @@ import ./ticket { TicketId }
 
 pub type Prompt =
   | number(NumberCommand, typed: Text)
+  | reference(typed: Text)
   | counter_to_switch
   | undo(description: Text)
   | quit

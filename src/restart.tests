@@ -322,3 +322,42 @@ test "the list is read once, and each day uses its own lines" with scenarios {
     expect switch_off(board) == 0
   })
 }
+
+test "a restart keeps each check-in, whatever has become of the list" with scenarios {
+  arguments = "--save days --documents 1 --clerks 1 --officers 1"
+  edited: Str? = each("2027-03-01,15:00,7\n2027-03-01,13:00,8", "2027-03-01,13:00,8", none)
+  scenarios.run(main.main, autostart: false, () => {
+    set_clock(12h)
+    write_file("list.csv", "2027-03-01,12:30,7\n2027-03-02,12:00,8")
+    before = switch_on("{arguments} --bookings list.csv")
+    press(before, "wwa8\r", "That reference isn't booked today.")
+    press(before, "7\r", "3 early")
+    power_loss()
+    set_clock(12h + 20m)
+    if edited is some(list) { write_file("list.csv", list) }
+    after = switch_on(if edited is none { arguments } else { "{arguments} --bookings list.csv" })
+    expect screen(after).contains("3 appt") and not after.terminal_output().contains("early")
+    if edited is not none {
+      press(after, "a7\r", "already checked in, as number 3.")
+      press(after, "\x1b", "q quit")
+    }
+
+    expect screen(after).contains("1 to come, the earliest at 13:00") == (edited is not none)
+    press(after, "1m3\r", "Number 3 missed its call")
+    expect switch_off(after) == 0
+  })
+}
+
+test "a promotion at the start is saved, with no key pressed" with scenarios {
+  arguments = "--save days --bookings list.csv"
+  scenarios.run(main.main, autostart: false, () => {
+    set_clock(12h)
+    write_file("list.csv", "2027-03-01,12:30,7")
+    press(switch_on(arguments), "wwa7\r", "3 early")
+    for time_of_day in [14h, 12h] {
+      power_loss()
+      set_clock(time_of_day)
+      expect screen(switch_on(arguments)).contains("3 appt")
+    }
+  })
+}

@@ -88,6 +88,8 @@ fn help_lines(app: App) {
     }
     some(:number(command, typed)) =>
       question("{command.question} {typed}_", "Enter confirms · Esc cancels")
+    some(:reference(typed)) =>
+      question("What's the booking's reference? {typed}_", "Enter confirms · Esc cancels")
     some(:counter_to_switch) => question("Close or open which counter?", "Esc cancels")
     some(:undo(description)) => question("Undo this? {description}", "y yes · n no")
     some(:quit) => question("Switch the board off?", "y yes · n no")

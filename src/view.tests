@@ -564,3 +564,109 @@ test "without a list, a issues a number at once, and there's no line about booki
   screen = screen_after("a")
   expect screen.contains("Number 1 is issued (appointment).") and not screen.contains("Bookings")
 }
+
+test "a check-in says whether the family is early, on time or late" {
+  var room = Room.booked([(1, 16m), (2, 15m), (3, -10m), (4, -11m)])
+  for (typed, status) in [
+    ("wa1\r", "Number 2 is issued (walk-in). It's early for its booking at 09:16."),
+    ("a2\r", "Number 3 is issued (appointment). It's on time for its booking at 09:15."),
+    ("a3\r", "Number 4 is issued (appointment). It's on time for its booking at 08:50."),
+    ("a4\r", "Number 5 is issued (walk-in). It's late for its booking at 08:49."),
+  ] {
+    expect room.press(typed).contains("{status} w walk-in")
+  }
+
+  expect room.wait(59s).contains("Bookings: 0 to come · 0 no-shows")
+  expect room.marks() == ["2 early", "3 appt", "4 appt"]
+  expect room.wait(1s).contains("Number 5 is issued")
+  expect room.marks() == ["2 appt", "3 appt", "4 appt"]
+}
+
+// The numbers that the queues mark as early or as appointments.
+fn Room.marks(edit self) -> List<Text> {
+  screen = @press("")
+  screen.split_text("│").filter_map(cell => {
+    if cell.words().list() is [number, mark, ..] and mark is "early" | "appt" {
+      some("{number} {mark}")
+    } else {
+      none
+    }
+  })
+}
+
+test "an early family has priority from 15 minutes before its booking, even between ticks" {
+  (limit, delay, called) = each((2, 15m - 1us, 2), (2, 15m, 3), (0, 14m, 2), (0, 15m, 2))
+  var room = Room.booked([(7, 30m)], limit)
+  _ = room.press("wwa7\r")
+  room.now += delay
+  _ = room.press("1")
+  expect room.numbers()[0] == called
+}
+
+test "an undo doesn't take back a check-in, or a family's becoming an appointment" {
+  var room = Room.booked([(7, 30m)])
+  _ = room.press("wwa7\r")
+  room.now += 15m
+  _ = room.press("1")
+  room.now -= each(0s, 5m)
+  _ = room.press("uy")
+  expect room.numbers() == [1, none, none] and room.marks() == ["3 appt"]
+  expect room.press("u").contains("There's nothing to undo.")
+}
+
+test "an early family is overtaken only the set number of times" {
+  var room = Room.booked([(7, 2h), (8, 0s), (9, 5m)], max_overtakes: 1)
+  _ = room.press("wa7\ra8\ra9\r")
+  for called in [3, 2, 4] {
+    _ = room.type_slowly("1")
+    expect room.numbers()[0] == called
+  }
+}
+
+test "a reference that's refused says why, and its question stays open" {
+  (typed, reason) = each(
+    ("7", "That booking is already checked in, as number 2."),
+    ("1", "That reference isn't booked today."),
+    ("111111111111111111111111", "That reference isn't booked today. It's too long."),
+  )
+
+  var room = Room.booked([(7, 0s), (12, 0s)])
+  expect room.press("wa007\r").contains("Number 2 is issued (appointment).")
+  day = room.app.day
+  expect room.type_slowly("a{typed}\r\r").contains("{reason} What's the booking's reference? _")
+  expect room.app.day == day
+  expect room.type_slowly("13\x7f2\r").contains("Number 3 is issued (appointment).")
+}
+
+test "a booking stays used while its family is away, and once it's registered" {
+  var room = Room.booked([(7, 0s)])
+  typed = each("h1\r", "m1\r", "123", "x1\rr1\r", "x1\ruy")
+  expect room.type_slowly("A7\r{typed}a7\r").contains("already checked in, as number 1.")
+}
+
+test "a booking is checked in again after x, and its old number is a walk-in for good" {
+  booked_in = each(0s, 16m)
+  var room = Room.booked([(7, booked_in)])
+  expect room.press("wa7\ra7\r{escape}x2\r").contains("Bookings: 0 to come · 0 no-shows")
+  expect room.press("a7\r").contains("Number 3 is issued")
+  expect room.press(each("r2\r", "uy")).contains("Documents queue: 2")
+  _ = room.wait(1m)
+  expect room.marks() == ["3 appt"]
+  expect room.press("1a7\r").contains("already checked in, as number 3.")
+  expect room.numbers()[0] == 3
+}
+
+test "a second check-in is judged by its own time" {
+  var room = Room.booked([(7, 0s)])
+  _ = room.press("wa7\rx2\r")
+  _ = room.wait(11m)
+  expect room.press("a7\r").contains("Number 3 is issued (walk-in). It's late")
+  expect room.press("uy").contains("Documents queue: 2") and room.marks().is_empty()
+}
+
+test "a reference is on the screen only while it's being typed" {
+  var room = Room.booked([(987654, each(-1h, 0s, 1h))])
+  for typed in ["w", "a987654\r", "a987654\r", "9876543\r", "98765\r", "{escape}x2\ru"] {
+    expect not room.press(typed).contains("98765")
+  }
+}
