@@ -65,7 +65,7 @@ fn Registry.plan_arrivals(edit self) {
 fn Registry.play(edit self, due: Event) {
   now = due.time
   if due.action is :issue(kind) {
-    @visits.push(Visit { kind, advice: door.advice(@day, closing, now) })
+    @visits.push(Visit { kind, advice: door.advice(@day, [], closing, now) })
   }
 
   before = @day.board.counters
@@ -77,7 +77,7 @@ fn Registry.play(edit self, due: Event) {
     }
   }
 
-  for id, wait in forecast.waits(@day, now) {
+  for id, wait in forecast.waits(@day, [], now) {
     status = @day.board.tickets[id].status
     if status is :registered and @visits[id].finish is none { @visits[id].finish = now }
     if status is :waiting | :missed(_) {

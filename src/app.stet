@@ -49,8 +49,8 @@ pub fn App.new(
   now: Moment,
 ) -> App {
   var app = App {
-    waits: forecast.waits(day, now),
-    advice: door.advice(day, closing, now),
+    waits: forecast.waits(day, bookings else [], now),
+    advice: door.advice(day, bookings else [], closing, now),
     day,
     bookings,
     zone,
@@ -127,8 +127,8 @@ fn App.promote_early_families(edit self, now: Moment) {
 }
 
 fn App.look_ahead(edit self, now: Moment) {
-  @waits = forecast.waits(@day, now)
-  @advice = door.advice(@day, @closing, now)
+  @waits = forecast.waits(@day, @bookings else [], now)
+  @advice = door.advice(@day, @bookings else [], @closing, now)
 }
 
 pub fn App.ask(edit self, take question: Prompt) {

@@ -21,6 +21,9 @@ pub fn Booking.timing(self, arrival: Moment) -> Timing {
   if arrival - @time < max_lateness + 1m { :on_time } else { :late }
 }
 
+// The first moment that isn't early.
+pub fn Booking.on_time_from(self) -> Moment { @time - max_earliness }
+
 pub fn parse_reference(digits: [u8]) -> Reference? {
   if digits.size <= max_reference_digits { Reference.of(try digits.parse_digits(10)) } else { none }
 }

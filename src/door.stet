@@ -1,4 +1,5 @@
 // What the door attendant should tell a family that arrives now.
+import ./booking { Booking }
 import ./day { Day }
 import ./forecast
 
@@ -10,11 +11,12 @@ pub type Advice =
   | unstaffed  // some step has no open counter
   | closed
 
-pub fn advice(day: Day, closing: Moment, now: Moment) -> Advice {
+pub fn advice(day: Day, bookings: [Booking], closing: Moment, now: Moment) -> Advice {
   if now >= closing { return :closed }
-  finish = forecast.newcomer_finish(day, :walk_in, now) else return :unstaffed
+  finish = forecast.newcomer_finish(day, bookings, :walk_in, now) else return :unstaffed
   if finish <= closing { return :in_time(finish) }
-  if forecast.newcomer_finish(day, :appointment, now) is some(sooner) and sooner <= closing {
+  if forecast.newcomer_finish(day, bookings, :appointment, now) is some(sooner)
+      and sooner <= closing {
     return :appointments_only(finish)
   }
 

@@ -11,21 +11,26 @@ fn day_with(walk_ins: Size) -> Day {
 }
 
 test "in an empty room, a newcomer needs just the time for its three steps" {
-  expect advice(day_with(0), noon + 15m, noon) == :in_time(noon + 15m)
-  expect advice(day_with(0), noon + 14m, noon) == :too_late(noon + 15m)
-  expect advice(day_with(0), noon, noon) == :closed
+  expect advice(day_with(0), [], noon + 15m, noon) == :in_time(noon + 15m)
+  expect advice(day_with(0), [], noon + 14m, noon) == :too_late(noon + 15m)
+  expect advice(day_with(0), [], noon, noon) == :closed
 }
 
 test "behind a queue, an appointment may finish where a walk-in won't" {
   // The clerk is the bottleneck, and has eleven families to see.
   finish = noon + 4m + 8m * 11 + 3m
-  expect advice(day_with(10), noon + 2h, noon) == :in_time(finish)
-  expect advice(day_with(10), noon + 1h, noon) == :appointments_only(finish)
-  expect advice(day_with(10), noon + 20m, noon) == :too_late(finish)
+  expect advice(day_with(10), [], noon + 2h, noon) == :in_time(finish)
+  expect advice(day_with(10), [], noon + 1h, noon) == :appointments_only(finish)
+  expect advice(day_with(10), [], noon + 20m, noon) == :too_late(finish)
 }
 
 test "nobody is told that they'll finish while a step has no open counter" {
   var day = day_with(2)
   day.apply(:open_or_close(each(0, 1, 2)), noon)
-  expect advice(day, noon + 4h, noon) == :unstaffed
+  expect advice(day, [], noon + 4h, noon) == :unstaffed
+}
+
+test "a booking that's due arrives behind the newcomer, and no counter is kept for it" {
+  booking = Booking { reference: 7, time: noon + each(-10m, 0s, 1m, 3h) }
+  expect advice(day_with(0), [booking], noon + 4h, noon) == :in_time(noon + 15m)
 }

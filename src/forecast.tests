@@ -13,8 +13,8 @@ fn day_after(actions: [Action]) -> Day {
   day
 }
 
-fn ranges(day: Day, now: Moment = opening) -> List<(Int, Int)?> {
-  waits(day, now).map(wait => wait.map(range => (range.min_minutes, range.max_minutes)))
+fn ranges(day: Day, now: Moment = opening, bookings: [Booking] = []) -> List<(Int, Int)?> {
+  waits(day, bookings, now).map(wait => wait.map(range => (range.min_minutes, range.max_minutes)))
 }
 
 test "each number waits for those ahead of it, appointments included" {
@@ -78,7 +78,7 @@ test "in a busy room, most calls come within the range that was shown" {
         promises.retain(promise => promise.0 != call.ticket)
       }
 
-      for id, wait in waits(day, now) {
+      for id, wait in waits(day, [], now) {
         if day.board.tickets[id].status is not :waiting { continue }
         promises.push((id, now, wait else panic("a waiting number has no range")))
       }
@@ -99,4 +99,20 @@ test "an hour's wait for a closed counter isn't a service, if an undo opens it" 
   day.undo(opening + 1h)
   day.apply(:finish(0), opening + 64m)
   expect ranges(day, opening + 64m)[2] == (2, 6)
+}
+
+test "an early family is foreseen to become an appointment" {
+  // Counter 1 is next free after 2 minutes at the quick pace, and after 6 at the slow one.
+  (booked_in, expected) =
+    each((17m, [(4, 12), (2, 6)]), (18m, [(2, 12), (4, 6)]), (22m, [(2, 6), (4, 12)]))
+
+  booking = Booking { reference: 7, time: opening + booked_in }
+  day = day_after([walk_in, walk_in, :check_in(booking)])
+  expect ranges(day)[1..] == [expected[0], expected[1]]
+  expect ranges(day, opening, [booking]) == ranges(day)
+}
+
+test "a booking whose time has passed arrives now, before a counter that's due to finish" {
+  booking = Booking { reference: 7, time: opening + 55m }
+  expect ranges(day_after([walk_in, walk_in]), opening + 1h, [booking])[1] == (2, 9)
 }

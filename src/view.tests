@@ -670,3 +670,59 @@ test "a reference is on the screen only while it's being typed" {
     expect not room.press(typed).contains("98765")
   }
 }
+
+test "the estimates count a booking that's to come, but the counters don't wait for it" {
+  (booked_in, limit, range, finish) = each(
+    (1m, 2, "3-12", "09:39"),
+    (-10m, 2, "3-12", "09:39"),
+    (-11m, 2, "1-6", "09:31"),
+    (2h, 2, "1-6", "09:31"),
+    (1m, 0, "1-6", "09:31"),
+  )
+
+  var room = Room.booked([(7, booked_in)], limit)
+  _ = room.press("ww")
+  screen = room.wait(5s)
+  expect screen.contains("│ 2 {range} min │") and screen.contains("finish about {finish}.")
+  _ = room.press("1")
+  expect room.numbers()[0] == 2
+}
+
+test "whatever is typed, bookings that aren't checked in change nothing in the day" (seed: Int) {
+  var rng = random.new(seed)
+  bookings = List.filled_by(8, reference => (Int(reference), 1m * rng.between(-15, 45)))
+  var few = Room.booked(bookings[..3]), many = Room.booked(bookings)
+  phrases = "w w 1 1 1 2 2 3 a0\r a1\r a2\r x1\r x2\r x3\r r1\r r2\r m2\r h3\r b1\r c1 uy uy"
+  for _ in 0..40 {
+    pause = 1s * rng.below(90)
+    typed = rng.choice(phrases.split(' ').list()) else panic("there are phrases")
+    _ = (few.wait(pause), many.wait(pause))
+    _ = (few.press(typed + escape), many.press(typed + escape))
+    expect few.app.day == many.app.day
+  }
+}
+
+test "everything fits at 80 by 24, with any number of counters and a failed save" {
+  counters = List.filled_by(each(3..=9), id => Step.all[id % 3])
+  bookings = List.filled_by(300, n => Booking { reference: n, time: opening + 1m * (n - 110) })
+  var room = Room.new(), day = Day.new(Setup { counters, max_overtakes: 2 })
+  for _ in 0..120 { day.apply(:issue(:walk_in), opening) }
+  room.app = App.new(day, bookings, Zone.new_utc(), opening + 7h, opening)
+  room.app.save_problem = "the disk is full"
+  screen = room.press("a299\r")
+  for whole in [
+    "NOW SERVING",
+    "NOT SAVED: the disk is full",
+    "Counter {counters.size}",
+    "Bookings: 199 to come, the earliest at 08:50 · 100 no-shows Door:",
+    "Number 121 is issued (walk-in). It's early for its booking at 12:09.",
+    "u undo · q quit",
+  ] {
+    expect screen.contains(whole)
+  }
+
+  wait = room.app.waits[120] else panic("its step has an open counter")
+  pages = screen.cut_text("page 1 of ").1?.cut(' ').0.to_int() else panic("the queue is long")
+  room.session.advance(5s * (pages - 1))
+  expect room.press("").contains("│ 121 early {wait.min_minutes}-{wait.max_minutes} min │")
+}
