@@ -2,10 +2,11 @@
 // registry. Families keep arriving, some have appointments, and some step out or miss a call.
 import random
 import ./board { Action }
+import ./booking { Booking }
 import ./day { Day, Event, Setup }
 import ./door { Advice }
 import ./forecast { Wait }
-import ./ticket { Kind, Step, TicketId }
+import ./ticket { Kind, Step, Ticket, TicketId }
 
 const opening = Moment.epoch() + 9h
 const closing = opening + 7h
@@ -35,16 +36,17 @@ type Registry {
   office: Office,
   rng: random.Rng,
   day: Day,
+  bookings: List<Booking> = [],
   agenda: List<Event> = [],
   shown: List<Shown> = [],
   judged: List<Judged> = [],
   visits: List<Visit> = [],
 }
 
-fn work_a_day(office: Office, seed: Int) -> Registry {
+fn work_a_day(office: Office, seed: Int, has_list: Bool) -> Registry {
   day = Day.new(Setup { counters: office.counters, max_overtakes: 2 })
   var registry = Registry { office, rng: random.new(seed), day }
-  registry.plan_arrivals()
+  registry.plan_arrivals(has_list)
   while registry.agenda.find_min_by(due => due.time) is some(first) {
     registry.play(registry.agenda.remove(first))
   }
@@ -54,18 +56,35 @@ fn work_a_day(office: Office, seed: Int) -> Registry {
 
 fn Registry.plan(edit self, time: Moment, action: Action) { @agenda.push(Event { time, action }) }
 
-fn Registry.plan_arrivals(edit self) {
+fn Registry.plan_arrivals(edit self, has_list: Bool) {
   var time = opening
   while time < closing {
-    @plan(time, :issue(if @rng.chance(0.25) { :appointment } else { :walk_in }))
+    kind: Kind = if @rng.chance(0.25) { :appointment } else { :walk_in }
+    if has_list and kind is :appointment { @book(time) } else { @plan(time, :issue(kind)) }
     time += @office.gap * @rng.between(0, 200) / 100
   }
 }
 
+// Of 100 bookings, 10 never come, 15 come early and 10 come late.
+fn Registry.book(edit self, time: Moment) {
+  booking = Booking { reference: @bookings.size, time: time.round_down(5m) }
+  @bookings.push(booking)
+  minutes_late = match @rng.below(100) {
+    0..=9 => return
+    10..=24 => @rng.between(-120, -16)
+    25..=34 => @rng.between(11, 60)
+    else => @rng.between(-15, 10)
+  }
+
+  arrival = max(booking.time + 1m * minutes_late, opening)
+  @plan(arrival, :check_in(booking))
+  if booking.timing(arrival) is :early { @plan(booking.time - 15m, :promote) }
+}
+
 fn Registry.play(edit self, due: Event) {
   now = due.time
-  if due.action is :issue(kind) {
-    @visits.push(Visit { kind, advice: door.advice(@day, [], closing, now) })
+  if newcomer_kind(due) is some(kind) {
+    @visits.push(Visit { kind, advice: door.advice(@day, @bookings, closing, now) })
   }
 
   before = @day.board.counters
@@ -77,12 +96,20 @@ fn Registry.play(edit self, due: Event) {
     }
   }
 
-  for id, wait in forecast.waits(@day, [], now) {
+  for id, wait in forecast.waits(@day, @bookings, now) {
     status = @day.board.tickets[id].status
     if status is :registered and @visits[id].finish is none { @visits[id].finish = now }
     if status is :waiting | :missed(_) {
       @shown.push(Shown { ticket: id, time: now, wait: wait else panic("a number has no range") })
     }
+  }
+}
+
+fn newcomer_kind(event: Event) -> Kind? {
+  match event.action {
+    :issue(kind) => kind
+    :check_in(booking) => Ticket.for_booking(booking, event.time).kind
+    else => none
   }
 }
 
@@ -113,22 +140,21 @@ fn Registry.plan_service(edit self, counter: Size, step: Step, ticket: TicketId,
   }
 }
 
-fn ten_days(office: Office) -> List<Registry> {
-  List.filled_by(10, seed => work_a_day(office, seed))
+fn ten_days(office: Office, has_list: Bool = false) -> List<Registry> {
+  List.filled_by(10, seed => work_a_day(office, seed, has_list))
 }
 
 fn percent_of<T>(items: [T], matches: fn(T) -> Bool) -> Int {
   items.count(matches) * 100 / items.size
 }
 
+fn Judged.is_right(self) -> Bool { 1m * @wait.min_minutes <= @waited <= 1m * @wait.max_minutes }
+
 // The spec gives no figures. These limits are a little looser than the worst office's results.
 test "over whole days, most calls come within the range that was shown" {
   set_time_limit(120s)
   judged = ten_days(each(offices)).flat_map(registry => registry.judged)
-  expect percent_of(
-    judged,
-    call => 1m * call.wait.min_minutes <= call.waited <= 1m * call.wait.max_minutes,
-  ) >= 60
+  expect percent_of(judged, call => call.is_right()) >= 60
   expect percent_of(judged, call => call.waited < 1m * call.wait.min_minutes) < 15
   expect percent_of(judged, call => call.waited > 1m * call.wait.max_minutes + 10m) < 12
 
@@ -156,4 +182,25 @@ test "over whole days, the door warns most of those who finish late, and few oth
   expect percent_of(late, visit => visit.is_warned()) >= 70
   expect percent_of(warned, visit => visit.is_late()) >= 90
   expect percent_of(welcomed, visit => visit.is_late()) < 7
+}
+
+// These limits are set in the same way. The estimates count on bookings that turn out to be late or
+// absent, so more calls come early, and in the office that keeps up a range is as wide as its wait.
+test "over whole days with bookings, the ranges and the door's warning are mostly right" {
+  set_time_limit(120s)
+  days = ten_days(each(offices), has_list: true)
+  judged = days.flat_map(registry => registry.judged)
+  expect percent_of(judged, call => call.is_right()) >= 66
+  expect percent_of(judged, call => call.waited < 1m * call.wait.min_minutes) < 19
+  expect percent_of(judged, call => call.waited > 1m * call.wait.max_minutes + 10m) < 4
+  expect 60 * judged.sum(call => call.wait.max_minutes - call.wait.min_minutes)
+    < judged.sum(call => call.waited.seconds()) * 110 / 100
+
+  visits = days.flat_map(registry => registry.visits)
+  late = visits.filter(visit => visit.is_late())
+  warned = visits.filter(visit => visit.is_warned())
+  welcomed = visits.filter(visit => not visit.is_warned())
+  expect percent_of(late, visit => visit.is_warned()) >= 73
+  expect percent_of(warned, visit => visit.is_late()) >= 77
+  expect percent_of(welcomed, visit => visit.is_late()) < 5
 }
