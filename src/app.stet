@@ -48,6 +48,8 @@ pub fn App.new(
   closing: Moment,
   now: Moment,
 ) -> App {
+  claim rules.has_no_overdue_promotion(result.day.board.tickets, now)
+
   var app = App {
     waits: forecast.waits(day, bookings else [], now),
     advice: door.advice(day, bookings else [], closing, now),
@@ -111,6 +113,7 @@ pub fn App.note_change(edit self, start: Moment, end: Moment) {
 // Does whatever is due by now. Call it every second or so.
 pub fn App.tick(edit self, now: Moment) {
   claim rules.has_no_overdue_recall(@day.board.tickets, now)
+  claim rules.has_no_overdue_promotion(@day.board.tickets, now)
   claim rules.advances_nobody(old @day.board.tickets, @day.board.tickets)
   claim rules.new_calls_start_at(old @day.board.counters, @day.board.counters, now)
 
@@ -121,6 +124,9 @@ pub fn App.tick(edit self, now: Moment) {
 
 // This leaves the notice alone, since the attendant may still be reading a new number from it.
 fn App.promote_early_families(edit self, now: Moment) {
+  claim rules.has_no_overdue_promotion(@day.board.tickets, now)
+  claim rules.changes_only_kinds(old @day.board, @day.board)
+
   if not @day.board.tickets.any(ticket => ticket.is_due_for_promotion(now)) { return }
   @day.apply(:promote, now) catch _ { panic("early families can always be promoted") }
   @revision += 1
@@ -162,6 +168,10 @@ pub fn App.enter_number(edit self, now: Moment) {
 
 // This question stays open after a refusal too.
 pub fn App.enter_reference(edit self, now: Moment) {
+  claim rules.demotes_only_the_withdrawn(old @day.board.tickets, @day.board.tickets)
+  claim rules.advances_nobody(old @day.board.tickets, @day.board.tickets)
+  claim rules.new_calls_start_at(old @day.board.counters, @day.board.counters, now)
+
   some(:reference(typed)) = @prompt else return
   if typed.is_empty() { return }
   parsed = parse_reference(typed)
@@ -209,6 +219,18 @@ pub fn App.refuse(edit self, reason: Str) { @notice = :refused(reason) }
 
 // Returns false if the board refused.
 fn App.act(edit self, action: Action, now: Moment) -> Bool {
+  claim rules.has_no_overdue_promotion(@day.board.tickets, now)
+  claim rules.appointments_go_first(
+    old @day.board.tickets,
+    @day.board.tickets,
+    @day.board.max_overtakes,
+  )
+  claim rules.new_calls_start_at(old @day.board.counters, @day.board.counters, now)
+  claim rules.advances_at_most_the_finished(old @day.board, action, @day.board.tickets)
+  claim if action is :recall { rules.has_no_overdue_recall(@day.board.tickets, now) }
+  claim rules.takes_a_booking_in_use(old @day.board.tickets, action)
+    or rules.demotes_only_the_withdrawn(old @day.board.tickets, @day.board.tickets)
+
   @promote_early_families(now)  // A key may come between a family's moment and the next tick.
   @day.apply(action, now) catch refusal {
     @refuse(refusal.message)

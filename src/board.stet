@@ -45,6 +45,8 @@ pub type Board {
   claim rules.calls_match_tickets(@counters, @tickets)
   claim rules.called_tickets_are_shown(@counters, @tickets)
   claim every ticket in @tickets { ticket.overtaken <= @max_overtakes }
+  claim rules.no_booking_has_two_numbers(@tickets)
+  claim rules.no_late_family_has_priority(@tickets)
 
 // Makes a board with a free counter for each of these steps.
 pub fn Board.new(counters: [Step], max_overtakes: Size) -> Board {
@@ -60,7 +62,12 @@ pub fn Board.apply(edit self, action: Action, now: Moment) {
   claim fails == not rules.is_allowed(old self, action)
   claim if fails { self == old self }
   claim rules.keeps_setup(old self, self)
-  claim if succeeds { rules.keeps_numbers(old @tickets, action, @tickets) }
+  claim if succeeds { rules.keeps_numbers(old @tickets, action, @tickets, now) }
+  claim rules.gives_no_early_priority(old @tickets, @tickets, now)
+  claim if action is :promote and rules.has_no_call_to_make(old self) {
+    rules.changes_only_kinds(old self, self)
+  }
+
   claim if succeeds { rules.moves_only_as_asked(old @tickets, action, @tickets) }
   claim if action is :recall { rules.has_no_overdue_recall(@tickets, now) }
   claim if succeeds { rules.advances_only_the_finished(old self, action, @tickets) }
@@ -79,11 +86,15 @@ pub fn Board.apply(edit self, action: Action, now: Moment) {
     call.announced == now
   }
 
-  claim if succeeds {
-    every counter in @counters { rules.keeps_nobody_waiting(counter, @tickets) }
-  }
+  claim if succeeds { rules.has_no_call_to_make(self) }
 
   @record(action, now)
+  prove every id, ticket in @tickets {
+    if ticket.status is :called(_) {
+      id < old @tickets.size and (old @tickets)[id].status == ticket.status
+    }
+  }
+
   @fill_counters(now)
   proof rules.every_pass_is_counted(old @tickets, @tickets)
 }
@@ -200,7 +211,8 @@ fn Board.fill_counters(edit self, now: Moment) {
   claim every id, counter in old @counters { @counters[id].is_open == counter.is_open }
   claim rules.closed_counters_call_nobody(old @counters, @counters)
   claim rules.new_calls_start_at(old @counters, @counters, now)
-  claim every counter in @counters { rules.keeps_nobody_waiting(counter, @tickets) }
+  claim rules.has_no_call_to_make(self)
+  claim if rules.has_no_call_to_make(old self) { self == old self }
 
   for counter in 0..@counters.size {
     invariant rules.keeps_setup(old self, self)
@@ -213,6 +225,7 @@ fn Board.fill_counters(edit self, now: Moment) {
     invariant rules.closed_counters_call_nobody(old @counters, @counters)
     invariant rules.new_calls_start_at(old @counters, @counters, now)
     invariant every done in 0..counter { rules.keeps_nobody_waiting(@counters[done], @tickets) }
+    invariant if rules.has_no_call_to_make(old self) { self == old self }
 
     spec before = self
     @fill_counter(counter, now)

@@ -23,7 +23,8 @@ pub type Day {
 }
   // The setup and the events decide the rest, so they're all that has to be saved.
   claim outcome(@setup, @events) == some((@board, @service_times))
-  claim rules.kinds(@board.tickets) == rules.issued_kinds(@events)
+  claim rules.standings(@board.tickets) == rules.standings_from(@events)
+  claim rules.has_no_call_to_make(@board)
 
 // Is none if one of the events is refused.
 spec fn outcome(setup: Setup, events: [Event]) -> (Board, ServiceTimes)? {
@@ -133,7 +134,7 @@ pub fn Day.undo(edit self, now: Moment) {
   claim if rules.is_event_to_undo(old @events, old @events.size - 1) { succeeds }
   claim if fails { self == old self }
   claim if succeeds { rules.takes_back_one_event(old @events, @events) }
-  claim rules.kinds(@board.tickets) == rules.kinds(old @board.tickets)
+  claim rules.standings(@board.tickets) == rules.standings(old @board.tickets)
   claim rules.advances_only_the_sent_back(old @events, old @board.tickets, @board.tickets)
   claim rules.new_calls_start_at(old @board.counters, @board.counters, now)
 
@@ -142,6 +143,7 @@ pub fn Day.undo(edit self, now: Moment) {
   undone = @without_event(at)
   if @disturbed_counter(at, undone.board) is some(counter) { fail WouldDisturb { counter } }
   self = undone
+  proof leaving_out_keeps_standings(old @events, at)
   proof leaving_out_advances_only_the_sent_back(old self, at, self)
   @repeat_new_calls(shown, now)
 }
@@ -176,14 +178,14 @@ fn Day.counters_after(self, event_count: Size) -> List<Counter> {
 // A replay dates its calls in the past, but the room only sees them now.
 fn Day.repeat_new_calls(edit self, shown: [Counter], now: Moment) {
   claim @setup == old @setup and rules.only_adds_repeats(old @events, @events)
-  claim rules.kinds(@board.tickets) == rules.kinds(old @board.tickets)
+  claim rules.standings(@board.tickets) == rules.standings(old @board.tickets)
   claim rules.advances_nobody(old @board.tickets, @board.tickets)
   claim rules.new_calls_start_at(shown, @board.counters, now)
 
   for id in 0..@board.counters.size {
     invariant @setup == old @setup and rules.only_adds_repeats(old @events, @events)
     invariant @board.counters.size == old @board.counters.size
-    invariant rules.kinds(@board.tickets) == rules.kinds(old @board.tickets)
+    invariant rules.standings(@board.tickets) == rules.standings(old @board.tickets)
     invariant rules.advances_nobody(old @board.tickets, @board.tickets)
     invariant rules.new_calls_start_at(shown, @board.counters[..id], now)
 

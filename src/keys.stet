@@ -63,6 +63,7 @@ pub fn press(edit app: App, key: Key, now: Moment) {
   }
 
   claim rules.new_calls_start_at(old app.day.board.counters, app.day.board.counters, now)
+  claim rules.demotes_only_the_withdrawn(old app.day.board.tickets, app.day.board.tickets)
   claim if key is :ctrl_c { app.prompt is some(:quit) and app.day == old app.day }
 
   // Whatever letter was meant to start a command, the digits after it aren't counters' keys.

@@ -1,10 +1,11 @@
 // The terms of the board's claims. They call none of the code that they judge, so that one slip
 // can't change both. `was` is the state before a change, and `now` is the state after it.
-part proofs/overtakes
+part booking_rules, proofs/overtakes
 
 import ./board { Action, Board, Counter }
+import ./booking { Booking }
 import ./day { Event }
-import ./ticket { Kind, Ticket }
+import ./ticket { CheckIn, Kind, Ticket }
 
 pub spec fn no_number_is_at_two_counters(counters: [Counter]) -> Bool {
   every i, one in counters {
@@ -82,20 +83,18 @@ pub spec fn new_calls_start_at(was: [Counter], now: [Counter], time: Moment) -> 
 }
 
 // No number disappears, and a new one is the least senior and starts at the first step.
-pub spec fn keeps_numbers(was: [Ticket], action: Action, now: [Ticket]) -> Bool {
-  has_every_number = if action is :issue(kind) {
-    now.size == was.size + 1 and steps_done(now[was.size]) == 0 and now[was.size].kind == kind
+pub spec fn keeps_numbers(was: [Ticket], action: Action, now: [Ticket], time: Moment) -> Bool {
+  has_every_number = if new_standing(action, time) is some(issued) {
+    now.size == was.size + 1
+      and steps_done(now[was.size]) == 0
+      and standing(now[was.size]) == issued
   } else {
     now.size == was.size
   }
 
-  has_every_number and every id, ticket in was { now[id].kind == ticket.kind }
-}
-
-pub spec fn kinds(tickets: [Ticket]) -> [Kind] { tickets.map(ticket => ticket.kind) }
-
-pub spec fn issued_kinds(events: [Event]) -> [Kind] {
-  events.flat_map(event => if event.action is :issue(kind) { [kind] } else { [] })
+  has_every_number and every id, ticket in was {
+    standing(now[id]) == standing_after(standing(ticket), action, time)
+  }
 }
 
 spec fn steps_done(ticket: Ticket) -> Int {
@@ -113,6 +112,15 @@ pub spec fn progress(tickets: [Ticket], id: Int) -> Int {
 
 pub spec fn advances_nobody(was: [Ticket], now: [Ticket]) -> Bool {
   every id in 0..now.size { progress(now, id) <= progress(was, id) }
+}
+
+pub spec fn advances_at_most_the_finished(was: Board, action: Action, now: [Ticket]) -> Bool {
+  every id in 0..now.size {
+    is_finished = action is :finish(counter)
+      and was.counters.get(counter)?.call is some(call)
+      and call.ticket == id
+    progress(now, id) <= progress(was.tickets, id) + (if is_finished { 1 } else { 0 })
+  }
 }
 
 // A family moves on by exactly one step when its counter finishes with it, and at no other time.
@@ -256,11 +264,16 @@ pub spec fn keeps_nobody_waiting(counter: Counter, tickets: [Ticket]) -> Bool {
   }
 }
 
+pub spec fn has_no_call_to_make(board: Board) -> Bool {
+  every counter in board.counters { keeps_nobody_waiting(counter, board.tickets) }
+}
+
 // Nobody has moved, except from waiting to being called.
 pub spec fn only_calls(was: [Ticket], now: [Ticket]) -> Bool {
   now.size == was.size and every id, ticket in was {
     now[id].step == ticket.step
       and now[id].kind == ticket.kind
+      and now[id].check_in == ticket.check_in
       and (now[id].status == ticket.status
         or (ticket.status is :waiting and now[id].status is :called(_)))
   }

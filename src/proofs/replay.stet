@@ -54,6 +54,13 @@ proof fn leaving_out_advances_only_the_sent_back(was: Day, at: Int, now: Day) {
   }
 }
 
+proof fn leaving_out_keeps_standings(events: [Event], at: Int) {
+  require 0 <= at < events.size, events[at].action is not :issue(_) | :check_in(_) | :promote
+  claim rules.standings_from(events[..at] + events[at + 1..]) == rules.standings_from(events)
+
+  if at < events.size - 1 { leaving_out_keeps_standings(events[..events.size - 1], at) }
+}
+
 proof fn passing_a_step_takes_its_finish(
   setup: Setup,
   events: [Event],
