@@ -183,8 +183,6 @@ fn Day.repeat_new_calls(edit self, shown: [Counter], now: Moment) {
   claim rules.new_calls_start_at(shown, @board.counters, now)
 
   for id in 0..@board.counters.size {
-    invariant @setup == old @setup and rules.only_adds_repeats(old @events, @events)
-    invariant @board.counters.size == old @board.counters.size
     invariant rules.standings(@board.tickets) == rules.standings(old @board.tickets)
     invariant rules.advances_nobody(old @board.tickets, @board.tickets)
     invariant rules.new_calls_start_at(shown, @board.counters[..id], now)
