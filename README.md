@@ -5,7 +5,7 @@ A waiting room display for a birth registry. It issues numbers and calls each fa
 ## Running it
 
     stet build
-    tmp/main --save data
+    tmp/main --save data --bookings bookings.csv
     tmp/main --documents 2 --clerks 3 --officers 1 --overtakes 1 --closes 17:30
 
 By default there are two document checks, two clerks and one officer, a walk-in can be overtaken twice, and the office closes at 16:00 local time. Counters are numbered in the order of the steps, up to nine. With `--save`, a restart carries on with the same day. Without it, the queue ends with the program.
@@ -14,7 +14,7 @@ Use a terminal of 80 by 24 or more. The digits grow with the screen, a new call 
 
 | Key | What it does |
 |-|-|
-| `w`, `a` | Issues the next number to a walk-in, or to an appointment. |
+| `w`, `a` | Issues the next number to a walk-in, or to an appointment. With a list of bookings, `a` first asks for the reference, and Enter issues the number. |
 | `1` to `9` | That counter has finished with its family, and calls the next. A counter that's already free calls by itself. |
 | `m`, number, Enter | That number didn't answer. It's back in line after two minutes. If it misses two recalls as well, its place is held. |
 | `h`, number, Enter | Holds the place of a family that's fetching a paper, whether it's waiting or at a counter. |
@@ -22,11 +22,31 @@ Use a terminal of 80 by 24 or more. The digits grow with the screen, a new call 
 | `r`, number, Enter | That family has returned, after any of those three. |
 | `b`, number, Enter | Sends that family back to the last step that it finished, even once it's registered, and can be repeated. It keeps its seniority, and a held place stays held. It's refused for a family that has gone home. |
 | `c`, counter | Closes a counter once its family is done, or opens it again. |
-| `u`, then `y` | Undoes the latest action, and can be repeated. It never takes back an issued number, or takes a family from a counter that had no part in that action. |
+| `u`, then `y` | Undoes the latest action, and can be repeated. It never takes back an issued number, a check-in or an early family's becoming an appointment, and never takes a family from a counter that had no part in that action. |
 | Esc | Cancels a question. |
 | `q` or Ctrl-C, then `y` | Quits. Ctrl-C replaces any open question. A signal from outside stops the board without asking. |
 
 Capitals work too. Any other key may be a mistyped command, so it pauses the counters' keys until Enter or Esc.
+
+## Bookings
+
+`--bookings FILE` is read once, at the start. Each line has a date, a local time and a reference of one to six digits, whose leading zeros don't matter:
+
+    2027-03-01,09:30,417
+
+Lines can be in any order, and each day uses its own. Blank lines, spaces around fields, Windows line ends and a byte order mark are fine. An unreadable file, a bad line or a reference that's repeated on one date stops the start with status 1, and the message names the line.
+
+| A family that checks in, by the clock's whole minutes | Is |
+|-|-|
+| More than 15 minutes before its booking | A walk-in that's marked "early". It becomes an appointment by itself 15 minutes before its booking. |
+| From 15 minutes before to 10 after | An appointment. |
+| Later | A walk-in for its whole visit. |
+
+A reference is refused if it isn't booked today, or is checked in already. If the wrong one was typed, send that number home with `x`, and the booking can be checked in again. The old number is then a walk-in for good.
+
+A line above the door's shows how many bookings are to come, the earliest of their times, and how many are no-shows. A booking that has never been checked in becomes a no-show once it would be late. The estimates suppose that each one to come arrives at its booked time, or now if that's past, but no counter is kept free for it.
+
+Check-ins are saved with the day. After a restart with an edited list, or with none, the numbers that were issued keep their booked times and standing, and their references stay used.
 
 ## What's proved
 
@@ -44,10 +64,18 @@ Capitals work too. Any other key may be a mistyped command, so it pauses the cou
 - No number is dropped or given out twice, and a family only leaves the line by being called or by an action that names it.
 - A number can always be issued, a busy counter can always finish, and a family that's away can always return. One that has finished a step can always be sent back, unless it has gone home. A refused action changes nothing.
 
+**Bookings.** The claims are in src/board.stet, src/app.stet and src/keys.stet, and their terms are in src/booking_rules.stet. They start from the booked time that a check-in is given, and go by the clock as it was at each action. Finding that time in the list is only tested.
+
+- A check-in issues an appointment just when it's on time.
+- A booking never has two numbers at once. It never makes one an appointment more than 15 minutes before its time, or if that number checked in late.
+- No key takes a family's booking or its priority, unless it has gone home. A number that has lost its booking stays a walk-in.
+- An early family whose moment has come is an appointment at the start, after each tick, and for the calls that any action but an undo makes. Becoming one changes nothing else about it, any other family or any counter.
+- The queue's rules, such as the limit on overtakes, cover early and late families as they do other walk-ins.
+
 **Undo,** in src/day.stet.
 
-- The board is always the one that the day's events give. An undo takes out just the staff's latest action, other than issuing a number. So the rules above hold for the day without that action: an overtake that's undone no longer counts.
-- It keeps every issued number and its kind, and moves nobody on to a later step, except that undoing a `b` may move that one family on by one.
+- The board is always the one that the day's events give. An undo takes out just the staff's latest action, other than issuing a number or checking one in. So the rules above hold for the day without that action: an overtake that's undone no longer counts.
+- It keeps every issued number, its kind and its check-in, and moves nobody on to a later step, except that undoing a `b` may move that one family on by one.
 - A call that it makes or brings back counts as made at that moment.
 - An action can always be undone if nothing has happened since. A refused undo changes nothing.
 
@@ -56,7 +84,7 @@ That an undo takes no family from a counter that the action left alone is checke
 **The keys,** in src/keys.stet. The proof starts once the terminal's input has been turned into a key, and goes by the clock that it's given.
 
 - Only the key of its own counter moves a family on, by no more than one step, and only with no question open and not within two seconds of the call. The one exception is the `y` that undoes a `b` for that family. Time passing moves nobody on, and each tick of the clock leaves no missed number that has sat out for two minutes.
-- Any letter but `w` and `a` that's typed with no question open opens a question or pauses the counters' keys. After a question about a number, or a pause, no digit frees a counter until Enter or Esc is pressed, or another question has been closed.
+- Any letter but `w` and `a` that's typed with no question open opens a question or pauses the counters' keys. After a question about a number or a reference, or a pause, no digit frees a counter until Enter or Esc is pressed, or another question has been closed.
 - Ctrl-C always opens the question about quitting, and changes nothing in the queue. That only a `y` to that question quits is only tested.
 
 **Saving,** in src/storage.stet. If loading reads the bytes that saving wrote, it gives exactly the same day: the queue, the counters, the service times and what can be undone. The proof stops at the disk.
@@ -67,11 +95,13 @@ None of the proofs rules out a panic. That the events left after an undo can all
 
 - That a missed number sits out the whole two minutes, and is held only after two recalls. The queue is compared with a plain model over random days, for all 84 layouts that the options allow.
 - That a `b` forgets missed calls and leaves the service times alone, and that undoing it gives the step back.
+- Reading the list, picking out each day's bookings, refusing a reference that isn't among them, and counting those to come. The built program is run with a year of 100 bookings a day.
+- That a booking that hasn't been checked in changes no call. The queue is never given the list, and boards with different lists are compared as the same random keys are typed into both.
 - The options and the screen, that each key does its job, and that capitals and special keys are recognized. So is the refusal of a counter's key that's held down, runs on from `c` or is delayed by a slow save.
 - That each change is saved in the right day's file before it's drawn, and the start of a new day. The tests include power cuts and a full disk.
 - The ranges and the door's warning, in simulated registries. In a busy room with no new arrivals, at least 80% of the ranges shown turn out right.
 
-Four offices are also played for ten whole days each, with arrivals, appointments, held places and missed calls. The estimates lean toward being too hopeful there, since they don't foresee appointments or families that step out or return.
+Four offices are also played for ten whole days each, with arrivals, appointments, held places and missed calls, but no list of bookings. The estimates lean toward being too hopeful there, since they don't foresee appointments or families that step out or return.
 
 | Over whole days | Measured | The test requires |
 |-|-|-|
@@ -80,3 +110,13 @@ Four offices are also played for ten whole days each, with arrivals, appointment
 | Families that finish after closing who had been warned | 74% to 82% | 70% or more |
 | Warned families that do finish after closing | 94% to 100% | 90% or more |
 | Families that weren't warned, but finish after closing | 3% to 6% | under 7% |
+
+The same offices are played for ten days each with a list. A quarter of the families have booked, and of those, 15% come early, 10% come late and 10% never come. The estimates count on a booking until it's a no-show, so they're less hopeful: fewer ranges are badly overrun, and more of the warned families finish in time after all.
+
+| Over whole days with bookings | Measured | The test requires |
+|-|-|-|
+| Ranges that turn out right | 69% to 81% | 66% or more |
+| Ranges that are overrun by more than ten minutes | 1% to 2% | under 4% |
+| Families that finish after closing who had been warned | 76% to 94% | 73% or more |
+| Warned families that do finish after closing | 81% to 97% | 77% or more |
+| Families that weren't warned, but finish after closing | 1% to 4% | under 5% |
