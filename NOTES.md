@@ -1,9 +1,7 @@
 # Notes
 
 ## Open questions
-- Should a reference be hidden while it's typed? The room can read the question too. For now its digits show until Enter, so that the attendant can see a slip. Nothing else on the screen ever has one.
-- Which time counts when a booking is checked in again after `x`, if a restart has changed the list since? For now it's the new list's, and a reference that has left the list is refused.
-- Is the door's warning accurate enough with bookings? In the simulated office that keeps up, 81% of the warned families do finish after closing, where days with no list have to reach 90%. Those same days give 85% if the estimates aren't shown the list. For now, days with bookings have their own limits in README.md.
+- What becomes of the family at a counter that's moved? For now it stays, as it does when a counter closes, and the counter's key finishes the step that it was called for. To put it back in line instead, hold its place with `h`, and then press `r`.
 
 ## Rules that must always hold
 1. My number is never called to two counters at once.
@@ -18,19 +16,25 @@
 10. A booking never gives priority to two numbers at once, never earlier than 15 minutes before its time, and never to a family that checked in late.
 11. A booking that hasn't been checked in never changes who's called, or when.
 12. An undo never takes back my check-in, or my becoming an appointment. Once my booking has been checked in again for another number, I'm a walk-in for good.
+13. Within a day, a counter's step changes only because it was moved, or its move was undone.
+14. A counter that's been moved calls no new family for its old step, unless it's moved back or the move is undone.
 
 ## Other rules
 - Without a list of bookings, the door attendant decides who has an appointment. With or without one, seniority starts when a family gets its number.
 - A list's times have exactly the form `09:30`. A heading, a field in quotes and a row of bare commas are bad lines, and only the first bad line is reported. Seven digits are never a reference, even if the first is a zero.
 - With a list that has nothing for today, `a` still asks for a reference, and the line about bookings still shows.
+- A reference shows while it's being typed, and nowhere else on the screen.
 - A booked time that a change of the clocks repeats or skips is taken as the later choice, like the closing time.
-- A booking that's checked in again is early, on time or late by the time of that second check-in. Until then, the number that went home keeps it, and has its standing back if it returns.
+- A booking that's checked in again is early, on time or late by the time of that second check-in, and by the current list. Until then, the number that went home keeps it, and has its standing back if it returns.
 - Undoing the `x` after that second check-in can put the old number back at the counter that had called it, as a walk-in.
 - An early family becomes an appointment without a word in the status line, and stays one if the clock is then set back. While it sits out a missed call, it's marked "missed" in place of "early".
 - A family isn't overtaken while it's away, and it keeps the count that it had.
 - A family that returns or is sent back doesn't displace one that has already been called.
 - A family that's sent back keeps its kind and its count of overtakes, and its missed calls are forgotten. Unless its place is held, it's in line at once, even if it had just missed a call.
 - A service that `b` breaks off isn't timed, and the times that were already recorded stay.
+- A service that a counter finishes after it was moved is timed, and estimated, as the step that the family was called for.
+- A moved counter can call the family that it has just finished with, for its next step. That's a new call.
+- Undoing a finish can bring a family back to a moved counter, for the old step that it was called for.
 - While a question is open, the digits answer it and free no counter. It stays open after a wrong number.
 - Digits straight after `w`, or after `a` with no list, free counters, so `w12` typed for `h12` frees counters 1 and 2. `b` is the remedy.
 - Capital letters work as small ones do.
@@ -42,9 +46,9 @@
 - The door's warning is advice. A number can still be issued, and counters keep calling after closing time.
 - A range is the time until the number's next call. Its ends use the means of the quicker and the slower half of each step's last ten services, and the door's warning uses the mean of all ten. The longest counts as no more than three times the second longest.
 - The day starts with guesses of 2 to 6 minutes for documents, 5 to 11 for a clerk and 2 to 4 for signing.
-- Estimates suppose that nobody arrives but the bookings to come, that held places stay held and that closed counters stay closed. A number whose step has no open counter shows "paused".
-- The ranges and the door's warning must stay at least as accurate as the tables in README.md require.
+- Estimates suppose that nobody arrives but the bookings to come, that held places stay held, that closed counters stay closed and that no more counters are moved. A number whose step has no open counter shows "paused".
+- The ranges and the door's warning must stay at least as accurate as the tables in README.md require. Days with bookings have their own limits.
 - The day changes with the local date, and starts empty, at number 1, so held places end with it. A key that's pressed as it changes is dropped, since it was meant for the old board.
-- A resumed day keeps the counters and the overtaking limit that it began with. A new closing time applies at once.
+- Whatever the options now say, a resumed day has its counters as they were left, and the overtaking limit that it began with. A new closing time applies at once.
 - If a save fails, the board carries on, shows NOT SAVED and keeps trying. If it still fails at quitting or at midnight, the program ends with an error.
 - The board won't start on a damaged file for today, or on a folder that another board is using. It never removes an old day's file.
