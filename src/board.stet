@@ -5,7 +5,7 @@ import ./rules
 import ./ticket { CounterId, Kind, Status, Step, Ticket, TicketId }
 
 // The service is timed from `since`. `announced` is later if the call has been repeated.
-pub data Call { ticket: TicketId, since: Moment, announced: Moment }
+pub data Call { ticket: TicketId, step: Step, since: Moment, announced: Moment }
 
 // A counter that closes keeps the family that it has, and calls no more.
 pub data Counter { step: Step, is_open: Bool = true, call: Call? = none }
@@ -81,6 +81,7 @@ pub fn Board.apply(edit self, action: Action, now: Moment) {
   }
 
   claim rules.closed_counters_call_nobody(old @counters, @counters)
+  claim rules.counters_call_for_their_own_steps(old @counters, @counters)
   claim rules.new_calls_start_at(old @counters, @counters, now)
   claim if action is :repeat_call(id) and @counters.get(id)?.call is some(call) {
     call.announced == now
@@ -210,6 +211,7 @@ fn Board.fill_counters(edit self, now: Moment) {
   claim rules.appointments_go_first(old @tickets, @tickets, @max_overtakes)
   claim every id, counter in old @counters { @counters[id].is_open == counter.is_open }
   claim rules.closed_counters_call_nobody(old @counters, @counters)
+  claim rules.counters_call_for_their_own_steps(old @counters, @counters)
   claim rules.new_calls_start_at(old @counters, @counters, now)
   claim rules.has_no_call_to_make(self)
   claim if rules.has_no_call_to_make(old self) { self == old self }
@@ -223,6 +225,7 @@ fn Board.fill_counters(edit self, now: Moment) {
     invariant rules.appointments_go_first(old @tickets, @tickets, @max_overtakes)
     invariant every id, was in old @counters { @counters[id].is_open == was.is_open }
     invariant rules.closed_counters_call_nobody(old @counters, @counters)
+    invariant rules.counters_call_for_their_own_steps(old @counters, @counters)
     invariant rules.new_calls_start_at(old @counters, @counters, now)
     invariant every done in 0..counter { rules.keeps_nobody_waiting(@counters[done], @tickets) }
     invariant if rules.has_no_call_to_make(old self) { self == old self }
@@ -248,7 +251,7 @@ fn Board.fill_counter(edit self, counter: CounterId, now: Moment) {
   }
 
   @tickets[next].status = :called(counter)
-  @counters[counter].call = Call { ticket: next, since: now, announced: now }
+  @counters[counter].call = Call { ticket: next, step, since: now, announced: now }
 }
 
 // The first appointment goes next, unless that would overtake some walk-in once too often. Then the

@@ -33,14 +33,14 @@ spec fn outcome(setup: Setup, events: [Event]) -> (Board, ServiceTimes)? {
   state_after(board, service_times, last)
 }
 
-// That event is the finish of a counter that serves this step, while it has this family.
+// That event is the finish of a counter that has called this family for this step.
 spec fn is_finish_of(setup: Setup, events: [Event], at: Int, id: Int, step: Step) -> Bool {
   0 <= at < events.size
     and events[at].action is :finish(finishing)
     and outcome(setup, events[..at]) is some((board, _))
     and board.counters.get(finishing) is some(counter)
-    and counter.step == step
     and counter.call is some(call)
+    and call.step == step
     and call.ticket == id
 }
 
@@ -111,10 +111,10 @@ pub fn Day.apply(edit self, action: Action, now: Moment) {
 // takes. Nor does a call that an undo has repeated, since its family may not have been there from
 // `since`.
 fn play(edit board: Board, edit service_times: ServiceTimes, event: Event) {
-  finishing = if event.action is :finish(id) { board.counters.get(id) } else { none }
+  finishing = if event.action is :finish(id) { board.counters.get(id)?.call } else { none }
   board.apply(event.action, event.time)
-  if finishing is some(counter) and counter.call is some(call) and call.announced == call.since {
-    service_times.add(counter.step, event.time - call.since)
+  if finishing is some(call) and call.announced == call.since {
+    service_times.add(call.step, event.time - call.since)
   }
 }
 

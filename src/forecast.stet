@@ -83,7 +83,7 @@ fn Rehearsal.plan_bookings(edit self, bookings: [Booking], now: Moment) {
 fn Rehearsal.plan_work_in_hand(edit self, now: Moment) {
   for id, counter in @board.counters {
     call = counter.call else continue
-    whole = @service_times.expected(counter.step, @pace)
+    whole = @service_times.expected(call.step, @pace)
     left = max(whole - max(now - call.since, 0s), whole * min_percent_left(@pace) / 100)
     @agenda.push(Event { time: now + left, action: :finish(id) })
   }
@@ -109,7 +109,7 @@ fn Rehearsal.play(edit self, due: Event) {
       @next_calls[call.ticket] = due.time
     }
 
-    time = due.time + @service_times.expected(counter.step, @pace)
+    time = due.time + @service_times.expected(call.step, @pace)
     @agenda.push(Event { time, action: :finish(id) })
   }
 }

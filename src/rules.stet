@@ -2,7 +2,7 @@
 // can't change both. `was` is the state before a change, and `now` is the state after it.
 part booking_rules, proofs/overtakes
 
-import ./board { Action, Board, Counter }
+import ./board { Action, Board, Call, Counter }
 import ./booking { Booking }
 import ./day { Event }
 import ./ticket { CheckIn, Kind, Ticket }
@@ -15,12 +15,12 @@ pub spec fn no_number_is_at_two_counters(counters: [Counter]) -> Bool {
   }
 }
 
-// A counter only shows a family that was called to it, and whose next step is the counter's own.
+// A counter only shows a family that was called to it, for the family's next step.
 pub spec fn calls_match_tickets(counters: [Counter], tickets: [Ticket]) -> Bool {
   every id, counter in counters {
     if counter.call is some(call) {
       call.ticket < tickets.size
-        and tickets[call.ticket].step == counter.step
+        and tickets[call.ticket].step == call.step
         and tickets[call.ticket].status is :called(at)
         and at == id
     }
@@ -64,12 +64,20 @@ pub spec fn opens_and_closes_only_as_asked(was: [Counter], action: Action, now: 
   }
 }
 
+spec fn had_call(was: [Counter], id: Int, call: Call) -> Bool {
+  was.get(id)?.call is some(earlier) and earlier.ticket == call.ticket and earlier.step == call.step
+}
+
 // A closed counter has nobody, or the family that it had already.
 pub spec fn closed_counters_call_nobody(was: [Counter], now: [Counter]) -> Bool {
   every id, counter in now {
-    if not counter.is_open and counter.call is some(call) {
-      id < was.size and was[id].call is some(earlier) and earlier.ticket == call.ticket
-    }
+    if not counter.is_open and counter.call is some(call) { had_call(was, id, call) }
+  }
+}
+
+pub spec fn counters_call_for_their_own_steps(was: [Counter], now: [Counter]) -> Bool {
+  every id, counter in now {
+    if counter.call is some(call) { call.step == counter.step or had_call(was, id, call) }
   }
 }
 
