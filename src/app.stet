@@ -266,5 +266,10 @@ fn App.describe(self, event: Event) -> Text {
     :open_or_close(counter) => "Counter {counter + 1} will call nobody else."
     :repeat_call(counter) => "Counter {counter + 1} is calling again."
     :send_back(id) => "Number {id + 1} is sent back to {board.tickets[id].step.title}."
+    :move_counter(counter, step) => match board.counters[counter].call {
+      some(call) if call.step != step => "Counter {counter + 1} moves to {step.title} "
+        + "once number {call.ticket + 1} finishes {call.step.title}."
+      else => "Counter {counter + 1} is moved to {step.title}."
+    }
   }
 }

@@ -7,7 +7,8 @@ import ./ticket { CounterId, Kind, Status, Step, Ticket, TicketId }
 // The service is timed from `since`. `announced` is later if the call has been repeated.
 pub data Call { ticket: TicketId, step: Step, since: Moment, announced: Moment }
 
-// A counter that closes keeps the family that it has, and calls no more.
+// A counter that closes keeps the family that it has, and calls no more. One that's moved keeps its
+// family too, so its call may still be for its old step.
 pub data Counter { step: Step, is_open: Bool = true, call: Call? = none }
 
 pub type Action =
@@ -23,6 +24,7 @@ pub type Action =
   | send_back(TicketId)     // to the last step that the family finished
   | check_in(Booking)       // issues a number, which takes the booking over from any earlier one
   | promote                 // makes appointments of the early families that are due
+  | move_counter(counter: CounterId, step: Step)
 
 pub table Refusal | message: Str {
   no_such_counter | "There's no such counter."
@@ -34,6 +36,7 @@ pub table Refusal | message: Str {
   not_called      | "That number isn't being called."
   gone_home       | "That family has gone home."
   no_step_done    | "That family hasn't finished any step."
+  same_step       | "That counter already has that step."
 }
 
 pub type Board {
@@ -80,6 +83,10 @@ pub fn Board.apply(edit self, action: Action, now: Moment) {
     rules.opens_and_closes_only_as_asked(old @counters, action, @counters)
   }
 
+  claim if succeeds {
+    rules.moves_counters_only_as_asked(old @counters, action, @counters)
+  }
+
   claim rules.closed_counters_call_nobody(old @counters, @counters)
   claim rules.counters_call_for_their_own_steps(old @counters, @counters)
   claim rules.new_calls_start_at(old @counters, @counters, now)
@@ -114,6 +121,7 @@ fn Board.record(edit self, action: Action, now: Moment) {
     :send_back(id) => @send_back(id)
     :check_in(booking) => @check_in(booking, now)
     :promote => @promote(now)
+    :move_counter(counter, step) => @move_counter(counter, step)
   }
 }
 
@@ -146,6 +154,12 @@ fn Board.finish(edit self, counter: CounterId) {
 fn Board.open_or_close(edit self, counter: CounterId) {
   if counter >= @counters.size { fail Refusal.no_such_counter }
   @counters[counter].is_open = not @counters[counter].is_open
+}
+
+fn Board.move_counter(edit self, counter: CounterId, step: Step) {
+  if counter >= @counters.size { fail Refusal.no_such_counter }
+  if @counters[counter].step == step { fail Refusal.same_step }
+  @counters[counter].step = step
 }
 
 fn Board.repeat_call(edit self, counter: CounterId, now: Moment) {
@@ -209,7 +223,7 @@ fn Board.fill_counters(edit self, now: Moment) {
   claim rules.calls_by_seniority(old @tickets, @tickets)
   claim rules.counts_only_overtakes(old @tickets, @tickets)
   claim rules.appointments_go_first(old @tickets, @tickets, @max_overtakes)
-  claim every id, counter in old @counters { @counters[id].is_open == counter.is_open }
+  claim rules.changes_only_calls(old @counters, @counters)
   claim rules.closed_counters_call_nobody(old @counters, @counters)
   claim rules.counters_call_for_their_own_steps(old @counters, @counters)
   claim rules.new_calls_start_at(old @counters, @counters, now)
@@ -223,7 +237,7 @@ fn Board.fill_counters(edit self, now: Moment) {
     invariant rules.new_calls_are_below(old @tickets, @tickets, counter)
     invariant rules.counts_only_overtakes(old @tickets, @tickets)
     invariant rules.appointments_go_first(old @tickets, @tickets, @max_overtakes)
-    invariant every id, was in old @counters { @counters[id].is_open == was.is_open }
+    invariant rules.changes_only_calls(old @counters, @counters)
     invariant rules.closed_counters_call_nobody(old @counters, @counters)
     invariant rules.counters_call_for_their_own_steps(old @counters, @counters)
     invariant rules.new_calls_start_at(old @counters, @counters, now)

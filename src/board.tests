@@ -175,3 +175,41 @@ test "a family that was late, or has lost its booking, never becomes an appointm
   board.apply(:promote, opening + each(-20m, 0s, 15m))
   expect board.kinds()[..2] == [:walk_in, :walk_in]
 }
+
+test "a busy counter that's moved finishes its family's step, and then calls for the new one" {
+  var board = after(List.filled(4, walk_in) + [:move_counter(0, :signing)])
+  expect board.serving() == [0, 1, none, none]
+  board.apply(:finish(0), opening)
+  expect board.serving() == [none, 1, 0, none]
+  board.apply(:finish(2), opening)
+  expect board.serving() == [0, 1, none, none]
+}
+
+test "a moved counter calls the family that it has just had, if that's next for its new step" {
+  var board = after([walk_in, :move_counter(0, :clerk)])
+  later = opening + 5m
+  board.apply(:finish(0), later)
+  expect board.counters[0].call == Call { ticket: 0, step: :clerk, since: later, announced: later }
+}
+
+test "the family at a moved counter gets no head start at the counter's new step" {
+  // Number 2 waits for a clerk while number 3 has its documents checked.
+  (third, called, overtaken) = each((walk_in, 1, 0), (appointment, 2, 1))
+  var board = after([walk_in, walk_in, third, :finish(0), :finish(1), :move_counter(0, :clerk)])
+  board.apply(:finish(0), opening)
+  expect board.serving()[0] == called and board.tickets[1].overtaken == overtaken
+}
+
+test "a family that leaves a moved counter isn't called back to it for the old step" {
+  away: Action = each(:miss(0), :hold(0), :withdraw(0))
+  var board = after([walk_in, walk_in, :move_counter(0, :clerk), away, :come_back(0)])
+  expect board.serving() == [none, 1, none, none]
+  board.apply(:move_counter(0, :documents), opening)
+  expect board.serving() == [0, 1, none, none]
+}
+
+test "a move that makes no sense is refused" {
+  expect after([:move_counter(4, :clerk)]) fails :no_such_counter
+  expect after([:move_counter(2, :clerk)]) fails :same_step
+  expect after([walk_in, :move_counter(0, :clerk), :move_counter(0, :clerk)]) fails :same_step
+}

@@ -32,8 +32,8 @@ fn Day.is_like(self, other: Day) -> Bool {
     and @board.counters.map(unannounced) == other.board.counters.map(unannounced)
 }
 
-fn unannounced(counter: Counter) -> (Bool, Size?, Moment?) {
-  (counter.is_open, counter.call?.ticket, counter.call?.since)
+fn unannounced(counter: Counter) -> (Step, Bool, Size?, Step?, Moment?) {
+  (counter.step, counter.is_open, counter.call?.ticket, counter.call?.step, counter.call?.since)
 }
 
 test "undos go back through the boards that there were" (seed: Int) {
@@ -74,6 +74,7 @@ test "undoing a whole day leaves every number at the first step" (seed: Int) {
 
   expect day.board.tickets.map(ticket => (ticket.kind, ticket.check_in)) == standings
   expect day.board.counters.all(counter => counter.is_open)
+  expect day.board.counters.map(counter => counter.step) == day.setup.counters
   for ticket in day.board.tickets {
     expect ticket.step == :documents and ticket.status is :waiting | :called(_)
   }
@@ -126,7 +127,9 @@ test "a service is only ever timed by how long its number was on the tile" (seed
     if action is :finish(id) {
       (since, is_from_undo) = shown[id]
       is_left_out = is_from_undo and day.service_times == expected
-      if not is_left_out { expected.add(day.board.counters[id].step, now - since) }
+      served = before.board.tickets.first_where(ticket => ticket.status == :called(id))
+      step = served?.step else panic("a counter that finishes has a family")
+      if not is_left_out { expected.add(step, now - since) }
     }
 
     expect day.service_times == expected

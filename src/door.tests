@@ -34,3 +34,11 @@ test "a booking that's due arrives behind the newcomer, and no counter is kept f
   booking = Booking { reference: 7, time: noon + each(-10m, 0s, 1m, 3h) }
   expect advice(day_with(0), [booking], noon + 4h, noon) == :in_time(noon + 15m)
 }
+
+test "the advice follows a counter that's moved, even while it has a family" {
+  var day = day_with(1)
+  day.apply(:move_counter(0, :clerk), noon)
+  expect advice(day, [], noon + 4h, noon) == :unstaffed
+  day.apply(:move_counter(1, :documents), noon)
+  expect advice(day, [], noon + 4h, noon) == :in_time(noon + 4m + 8m * 2 + 3m)
+}

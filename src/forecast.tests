@@ -116,3 +116,11 @@ test "a booking whose time has passed arrives now, before a counter that's due t
   booking = Booking { reference: 7, time: opening + 55m }
   expect ranges(day_after([walk_in, walk_in]), opening + 1h, [booking])[1] == (2, 9)
 }
+
+test "a busy counter that's moved is expected to be free when its family's own step ends" {
+  // Number 2 waits for a clerk, and number 4 for documents. Documents have taken 0, 0, 2 and 6
+  // minutes.
+  var day = day_after(List.filled(4, walk_in) + [:finish(0), :finish(0)])
+  day.apply(:move_counter(0, :clerk), opening)
+  expect ranges(day)[1] == (0, 4) and ranges(day)[3] is none
+}

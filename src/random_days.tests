@@ -15,7 +15,7 @@ pub fn random_setup(edit rng: random.Rng) -> Setup {
 pub fn random_action(edit rng: random.Rng, board: Board, now: Moment) -> Action {
   counter = rng.below(board.counters.size + 1)
   id = rng.below(board.tickets.size + 1)
-  match rng.below(24) {
+  match rng.below(25) {
     0..=1 => :issue(:walk_in)
     2 => :issue(:appointment)
     3..=8 => :finish(counter)
@@ -27,6 +27,7 @@ pub fn random_action(edit rng: random.Rng, board: Board, now: Moment) -> Action 
     19 => :send_back(id)
     20..=21 => :check_in(random_booking(edit rng, now))
     22 => :promote
+    23 => :move_counter(counter, Step.all[rng.below(3)])
     else => :open_or_close(counter)
   }
 }

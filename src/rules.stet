@@ -39,6 +39,7 @@ pub spec fn is_allowed(was: Board, action: Action) -> Bool {
   match action {
     :issue(_) | :check_in(_) | :promote | :recall | :repeat_call(_) => true
     :open_or_close(counter) => counter < was.counters.size
+    :move_counter(id, step) => id < was.counters.size and was.counters[id].step != step
     :miss(id) => id < was.tickets.size and was.tickets[id].status is :called(_)
     :finish(counter) => counter < was.counters.size and was.counters[counter].call is not none
     :hold(id) =>
@@ -52,9 +53,20 @@ pub spec fn is_allowed(was: Board, action: Action) -> Bool {
 }
 
 pub spec fn keeps_setup(was: Board, now: Board) -> Bool {
-  now.max_overtakes == was.max_overtakes
-    and now.counters.size == was.counters.size
-    and every id, counter in was.counters { now.counters[id].step == counter.step }
+  now.max_overtakes == was.max_overtakes and now.counters.size == was.counters.size
+}
+
+pub spec fn moves_counters_only_as_asked(was: [Counter], action: Action, now: [Counter]) -> Bool {
+  every id, counter in was {
+    step = if action is :move_counter(named, to) and named == id { to } else { counter.step }
+    id < now.size and now[id].step == step
+  }
+}
+
+pub spec fn changes_only_calls(was: [Counter], now: [Counter]) -> Bool {
+  every id, counter in was {
+    id < now.size and now[id].step == counter.step and now[id].is_open == counter.is_open
+  }
 }
 
 pub spec fn opens_and_closes_only_as_asked(was: [Counter], action: Action, now: [Counter]) -> Bool {
@@ -186,10 +198,11 @@ pub spec fn has_no_overdue_recall(tickets: [Ticket], time: Moment) -> Bool {
   }
 }
 
+// A counter that's been moved can call the family that it has just had, for another step.
 spec fn is_newly_called(was: [Ticket], now: [Ticket], id: Int) -> Bool {
   0 <= id < now.size
     and now[id].status is :called(_)
-    and (id >= was.size or was[id].status != now[id].status)
+    and (id >= was.size or was[id].status != now[id].status or was[id].step != now[id].step)
 }
 
 // Nobody is called ahead of a more senior family that's waiting for the same step, except an

@@ -52,6 +52,9 @@ fn Model.act(edit self, action: Action, minute: Int) -> Bool {
     } else {
       @closed.add(counter)
     }
+    :move_counter(counter, step) if counter >= @steps.size or @steps[counter] == step =>
+      return false
+    :move_counter(counter, step) => @steps[counter] = step
     :send_back(id) => return id < @families.size and @families[id].go_back()
     :miss(id) | :hold(id) | :come_back(id) | :withdraw(id) =>
       return id < @families.size and @families[id].act(action, minute)
@@ -137,6 +140,7 @@ fn compare_for_a_day(edit rng: random.Rng, steps: [Step], limit: Size) {
       model.call_to(id)
       expect counter.call?.ticket == model.family_at(id)
       expect counter.is_open != model.closed.has(id)
+      expect counter.step == model.steps[id]
     }
 
     expect board.tickets.map(ticket => (ticket.kind is :appointment, ticket.is_early()))
