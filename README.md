@@ -8,7 +8,7 @@ A waiting room display for a birth registry. It issues numbers and calls each fa
     tmp/main --save data --bookings bookings.csv
     tmp/main --documents 2 --clerks 3 --officers 1 --overtakes 1 --closes 17:30
 
-By default there are two document checks, two clerks and one officer, a walk-in can be overtaken twice, and the office closes at 16:00 local time. Counters are numbered in the order of the steps, up to nine. With `--save`, a restart carries on with the same day. Without it, the queue ends with the program.
+By default there are two document checks, two clerks and one officer, a walk-in can be overtaken twice, and the office closes at 16:00 local time. Each day starts with the counters numbered in the order of the steps, up to nine. With `--save`, a restart carries on with the same day. Without it, the queue ends with the program.
 
 Use a terminal of 80 by 24 or more. The digits grow with the screen, a new call is yellow, and long queues turn their own pages.
 
@@ -22,6 +22,7 @@ Use a terminal of 80 by 24 or more. The digits grow with the screen, a new call 
 | `r`, number, Enter | That family has returned, after any of those three. |
 | `b`, number, Enter | Sends that family back to the last step that it finished, even once it's registered, and can be repeated. It keeps its seniority, and a held place stays held. It's refused for a family that has gone home. |
 | `c`, counter | Closes a counter once its family is done, or opens it again. |
+| `t`, counter, then `d`, `c` or `s` | Moves a counter to documents, clerk or signing for the rest of the day. It stays open or closed. If it has a family, it finishes that family's step first, and until then an open counter's tile shows the new step after an arrow, as in "→ Clerk". |
 | `u`, then `y` | Undoes the latest action, and can be repeated. It never takes back an issued number, a check-in or an early family's becoming an appointment, and never takes a family from a counter that had no part in that action. |
 | Esc | Cancels a question. |
 | `q` or Ctrl-C, then `y` | Quits. Ctrl-C replaces any open question. A signal from outside stops the board without asking. |

@@ -8,7 +8,7 @@ import ./door { Advice }
 import ./forecast { Wait }
 import ./prompt { Prompt, parse_number }
 import ./rules
-import ./ticket { CounterId, Kind }
+import ./ticket { CounterId, Kind, Step }
 
 // Nobody is served this quickly, so a counter's key that comes sooner is a slip.
 const min_service_time = 2s
@@ -191,6 +191,20 @@ pub fn App.enter_reference(edit self, now: Moment) {
 pub fn App.open_or_close(edit self, counter: CounterId, now: Moment) {
   if @act(:open_or_close(counter), now) { @prompt = none }
   @stray_digits_at = now
+}
+
+pub fn App.choose_counter_to_move(edit self, number: Int, now: Moment) {
+  if not (1 <= number <= @day.board.counters.size) {
+    return @refuse(Refusal.no_such_counter.message)
+  }
+
+  counter = number - 1
+  @last_presses[counter] = now  // This key may still be down when the question closes.
+  @ask(:step_for(counter))
+}
+
+pub fn App.move_counter(edit self, counter: CounterId, step: Step, now: Moment) {
+  if @act(:move_counter(counter, step), now) { @prompt = none }
 }
 
 pub fn App.ask_to_undo(edit self) {

@@ -63,6 +63,10 @@ fn face(counter: Counter, scale: Scale?) -> List<Text> {
   lines
 }
 
-fn caption(counter: Counter) -> Str {
-  if not counter.is_open and counter.call is not none { "Last family" } else { counter.step.title }
+fn caption(counter: Counter) -> Text {
+  match counter.call {
+    some(_) if not counter.is_open => "Last family"
+    some(call) if call.step != counter.step => "→ {counter.step.title}"
+    else => counter.step.title
+  }
 }

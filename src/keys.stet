@@ -4,6 +4,7 @@ import extra/tui
 import ./app { App }
 import ./prompt { NumberCommand }
 import ./rules
+import ./ticket { Step }
 
 pub type Digit = Int where 0 <= it <= 9
 
@@ -92,6 +93,11 @@ pub fn press(edit app: App, key: Key, now: Moment) {
     (some(:number(_, _)), :enter) => app.enter_number(now)
     (some(:reference(_)), :enter) => app.enter_reference(now)
     (some(:counter_to_switch), :digit(digit)) if digit > 0 => app.open_or_close(digit - 1, now)
+    (some(:counter_to_move), :digit(digit)) => app.choose_counter_to_move(digit, now)
+    (some(:step_for(counter)), :letter(letter)) => {
+      chosen = Step.all.first_where(step => step.key == letter) else return
+      app.move_counter(counter, chosen, now)
+    }
     (some(:undo(_)), :letter('y')) => app.undo(now)
     (some(:undo(_) | :quit), :letter('n')) => app.cancel()
     else => {}
@@ -104,6 +110,7 @@ fn start_command(edit app: App, letter: Char, now: Moment) {
     'a' if app.bookings is not none => app.ask(:reference(""))
     'a' => app.issue(:appointment, now)
     'c' => app.ask(:counter_to_switch)
+    't' => app.ask(:counter_to_move)
     'u' => app.ask_to_undo()
     'q' => app.ask(:quit)
     else => match NumberCommand.all.first_where(command => command.key == letter) {

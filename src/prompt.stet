@@ -1,11 +1,13 @@
 // The keys that need more from the staff before they act.
 import ./board { Action }
-import ./ticket { TicketId }
+import ./ticket { CounterId, TicketId }
 
 pub type Prompt =
   | number(NumberCommand, typed: Text)
   | reference(typed: Text)
   | counter_to_switch
+  | counter_to_move
+  | step_for(CounterId)
   | undo(description: Text)
   | quit
   // A key that did nothing may have been meant for h, so the digits after it mustn't free counters.

@@ -6,6 +6,7 @@ import ./attendance
 import ./counter_view
 import ./keys
 import ./queue_view
+import ./ticket { Step }
 
 const alarm = Style { color: :red, bold: true }
 
@@ -82,7 +83,7 @@ fn help_lines(app: App) {
       ui.column(style: Style { dim: true }, () => {
         ui.label(" w walk-in · a appointment · m missed · h hold place · r returned · x gone home")
         ui.label(
-          " 1-{last} counter finished · c close/open counter · b send back · u undo · q quit"
+          " 1-{last} counter finished · c close/open · t move · b send back · u undo · q quit"
         )
       })
     }
@@ -91,6 +92,11 @@ fn help_lines(app: App) {
     some(:reference(typed)) =>
       question("What's the booking's reference? {typed}_", "Enter confirms · Esc cancels")
     some(:counter_to_switch) => question("Close or open which counter?", "Esc cancels")
+    some(:counter_to_move) => question("Move which counter?", "Esc cancels")
+    some(:step_for(counter)) => {
+      choices = Step.all.map(step => "{step.key} {step.name}").join(" · ")
+      question("Move counter {counter + 1} to which step?", "{choices} · Esc cancels")
+    }
     some(:undo(description)) => question("Undo this? {description}", "y yes · n no")
     some(:quit) => question("Switch the board off?", "y yes · n no")
     some(:stray_key) =>

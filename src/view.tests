@@ -226,7 +226,7 @@ test "with Caps Lock on, holding number 12 frees no counter" {
 }
 
 test "every letter works as a capital" {
-  typed = each("wa", "wm1\r", "wh1\rr1\r", "wx1\r", "w1b1\r", "c1", "c1uy", "c1un", "q", "qn")
+  typed = each("wa wm1\r wh1\rr1\r wx1\r w1b1\r c1 c1uy c1un t1c t1s t2d q qn".split(' ').list())
   expect screen_after(typed.upper_ascii()) == screen_after(typed)
 }
 
@@ -402,7 +402,7 @@ test "whatever else is typed, a key that's held down frees its counter just once
   var rng = random.new(seed), room = Room.busy()
   held = rng.below(3)
   first_event = room.app.day.events.size
-  others = "123456wmhrxbcjqn\r\r{escape}{escape}".replace("{held + 1}", "").char_list()
+  others = "123456wmhrxbctdsjqn\r\r{escape}{escape}".replace("{held + 1}", "").char_list()
   for _ in 0..40 {
     _ = room.press("{held + 1}")
     if rng.chance(0.3) { _ = room.press("{others[rng.below(others.size)]}") }
@@ -477,7 +477,7 @@ test "whatever has happened since, any finish can be put right at no cost to oth
 test "the help shows every key, whole" {
   expect screen_after("").ends_with(
     "w walk-in · a appointment · m missed · h hold place · r returned · x gone home "
-      + "1-3 counter finished · c close/open counter · b send back · u undo · q quit"
+      + "1-3 counter finished · c close/open · t move · b send back · u undo · q quit"
   )
 }
 
@@ -537,7 +537,7 @@ test "a b that's refused says why, and its question stays open" {
 }
 
 test "whatever is being asked, only a yes to the question about quitting quits" {
-  opener = each("", "h1", "c", "c1u", "j", "q")
+  opener = each("", "h1", "c", "c1u", "t", "t1", "j", "q")
   for code in 0..128 {
     var room = Room.new()
     key = Char(u8(code))
@@ -725,4 +725,124 @@ test "everything fits at 80 by 24, with any number of counters and a failed save
   pages = screen.cut_text("page 1 of ").1?.cut(' ').0.to_int() else panic("the queue is long")
   room.session.advance(5s * (pages - 1))
   expect room.press("").contains("│ 121 early {wait.min_minutes}-{wait.max_minutes} min │")
+}
+
+// A registry with the counters that the options give by default.
+fn Room.usual(max_overtakes: Size = 2) -> Room {
+  Room.with_counters([:documents, :documents, :clerk, :clerk, :signing], max_overtakes)
+}
+
+// What each counter's tile says below its number.
+fn Room.captions(edit self) -> List<Text> {
+  screen = @render().text()
+  lines = screen.cut_text("Documents queue").0.lines()
+  var captions = List<Text>()
+  for row, line in lines {
+    if not line.starts_with("╰") { continue }
+    for cell in lines[row - 1].split_text("│") {
+      if not cell.is_blank() { captions.push(cell.trim()) }
+    }
+  }
+
+  captions
+}
+
+test "a counter that's moved calls for its new step, and its tile and the ranges follow" {
+  var room = Room.usual()
+  _ = room.press("wwwww")
+  expect room.wait(3s).contains("│ 5 3-12 min │")
+  expect room.press("t4d").contains("Counter 4 is moved to Documents. w walk-in")
+  expect room.captions() == ["Documents", "Documents", "Clerk", "Documents", "Signing"]
+  expect room.numbers() == [1, 2, none, 3, none]
+  screen = room.wait(3s)
+  expect screen.contains("│ 4 1-6 min │") and screen.contains("│ 5 1-6 min │")
+  _ = room.type_slowly("4")
+  expect room.numbers() == [1, 2, 3, 4, none]
+}
+
+test "a closed counter that's moved stays closed" {
+  var room = Room.usual()
+  screen = room.press("c4t4dwww")
+  expect screen.contains("closed") and screen.contains("Documents queue: 1")
+  expect room.captions()[3] == "Documents" and room.numbers() == [1, 2, none, none, none]
+  _ = room.press("c4")
+  expect room.numbers() == [1, 2, none, 3, none]
+}
+
+test "a step whose last counter is moved is paused until it gets another" {
+  var room = Room.usual()
+  expect room.press("t5c").contains("A step has no open counter.")
+  screen = room.type_slowly("w13")
+  expect screen.contains("Signing queue: 1") and screen.contains("│ 1 paused │")
+  expect room.press("t1s").contains("Door: A newcomer should finish about")
+  expect room.numbers() == [1, none, none, none, none]
+  _ = room.type_slowly("1")
+  expect room.app.day.board.tickets[0].status == :registered
+}
+
+test "counters that are moved keep to the limit on overtakes" {
+  var room = Room.usual(max_overtakes: 1)
+  _ = room.press("wwwaat3dt4dt5d")
+  expect room.numbers() == [1, 2, 4, 3, 5]
+}
+
+test "a move can be undone" {
+  var room = Room.usual()
+  screen = room.press(each("wwwt4du", "t4dwwwu"))
+  expect screen.contains("Undo this? 09:00 Counter 4 is moved to Documents.")
+  expect room.press("y").contains("Documents queue: 1")
+  expect room.captions()[3] == "Clerk" and room.numbers() == [1, 2, none, none, none]
+}
+
+test "a move that's refused says why, and its question stays open" {
+  var room = Room.usual()
+  _ = room.press("www")
+  day = room.app.day
+  expect room.type_slowly(each("t6", "t0")).contains("There's no such counter. Move which counter?")
+  expect room.type_slowly("3c").ends_with(
+    "That counter already has that step. Move counter 3 to which step? "
+      + "d documents · c clerk · s signing · Esc cancels"
+  )
+  expect room.type_slowly("1w\r1").contains("Move counter 3 to which step?")
+  expect room.press(escape).ends_with("q quit") and room.app.day == day
+  _ = room.press("T3D")
+  expect room.numbers() == [1, 2, 3, none, none]
+}
+
+test "a busy counter that's moved shows that its family is still at the old step" {
+  var room = Room.usual()
+  expect room.press("wwwt1s")
+    .contains("Counter 1 moves to Signing once number 1 finishes Documents.")
+  expect room.captions()[0] == "→ Signing"
+  _ = room.type_slowly("1")
+  expect room.captions()[0] == "Signing" and room.numbers() == [none, 2, 1, none, none]
+  for caption in ["→ Signing", "Documents"] {
+    _ = room.press("uy")
+    expect room.captions()[0] == caption and room.numbers() == [1, 2, none, none, none]
+  }
+}
+
+test "the narrowest tile has room for a move" {
+  var room = Room.with_counters(Step.all[..] + Step.all)
+  _ = room.type_slowly("w1t2d")
+  expect room.captions()[1] == "→ Documents"
+}
+
+test "a doubled key doesn't send a family past the step that its counter was moved to" {
+  var room = Room.usual()
+  _ = room.press("wt1c")
+  _ = room.wait(1m)
+  expect room.press("11").contains("Too quick.") and room.steps() == [:clerk]
+  expect room.numbers()[0] == 1 and ui.highlighted_text(room.render()).contains("Clerk")
+}
+
+test "a counter's digit that's held down through its move doesn't free it" {
+  var room = Room.busy()
+  for key in ["t", "c"] {
+    _ = room.press(key)
+    room.hold_down("1")
+  }
+
+  expect room.steps() == Room.busy().steps()
+  expect room.type_slowly("1").contains("Counter 1 has finished.")
 }
