@@ -361,3 +361,36 @@ test "a promotion at the start is saved, with no key pressed" with scenarios {
     }
   })
 }
+
+test "a move is saved, and lasts until the date changes" with scenarios {
+  scenarios.run(main.main, autostart: false, () => {
+    before = switch_on("--save days")
+    opening_tiles = tiles(before)
+    press(before, "t4d", "Counter 4 is moved to Documents.")
+    moved_tiles = tiles(before)
+    expect moved_tiles != opening_tiles and switch_off(before) == 0
+    after = switch_on("--save days")
+    expect tiles(after) == moved_tiles and not screen(after).contains("Today keeps")
+    press(after, "www", "Number 3 is issued")
+    press(after, "t4s", "Counter 4 moves to Signing once number 3 finishes Documents.")
+    move_clock(24h)
+    expect becomes_true(5s, () => tiles(after) == opening_tiles)
+    expect switch_off(after) == 0
+  })
+}
+
+test "a busy counter's move survives a power cut, and can then be undone" with scenarios {
+  scenarios.run(main.main, autostart: false, () => {
+    before = switch_on("--save days")
+    press(before, "w", "Number 1 is issued")
+    unmoved_tiles = tiles(before)
+    press(before, "t1s", "→ Signing")
+    moved_tiles = tiles(before)
+    power_loss()
+    after = switch_on(each("--save days", "--save days --clerks 3"))
+    expect tiles(after) == moved_tiles
+    press(after, "uy", "That's undone")
+    expect tiles(after) == unmoved_tiles
+    expect switch_off(after) == 0
+  })
+}

@@ -73,4 +73,8 @@ fn main() {
   check_ins = List.filled_by(100, reference => "a{reference}\r").join("")
   run_board(check_ins, "Number 401 is issued", has_list: true)
   run_board("a99\r", "already checked in, as number 401", has_list: true, quit: "\x03y")
+
+  run_board("t4d", "Counter 4 is moved to Documents", has_list: true)
+  run_board("t1s", "→ Signing", has_list: true)
+  run_board("uyu", "Counter 4 is moved to Documents", has_list: true, quit: "\x03y")
 }
