@@ -49,6 +49,7 @@ pub fn App.new(
   now: Moment,
 ) -> App {
   claim rules.has_no_overdue_promotion(result.day.board.tickets, now)
+  claim result.day.board.counters == (old day).board.counters
 
   var app = App {
     waits: forecast.waits(day, bookings else [], now),
@@ -116,6 +117,7 @@ pub fn App.tick(edit self, now: Moment) {
   claim rules.has_no_overdue_promotion(@day.board.tickets, now)
   claim rules.advances_nobody(old @day.board.tickets, @day.board.tickets)
   claim rules.new_calls_start_at(old @day.board.counters, @day.board.counters, now)
+  claim rules.changes_only_calls(old @day.board.counters, @day.board.counters)
 
   @promote_early_families(now)
   if @day.board.tickets.any(ticket => ticket.is_due_for_recall(now)) { _ = @act(:recall, now) }
@@ -244,6 +246,10 @@ fn App.act(edit self, action: Action, now: Moment) -> Bool {
   claim if action is :recall { rules.has_no_overdue_recall(@day.board.tickets, now) }
   claim rules.takes_a_booking_in_use(old @day.board.tickets, action)
     or rules.demotes_only_the_withdrawn(old @day.board.tickets, @day.board.tickets)
+  claim every id: Int {
+    rules.step_of(@day.board, id) == rules.step_of(old @day.board, id)
+      or rules.is_move_of(action, id)
+  }
 
   @promote_early_families(now)  // A key may come between a family's moment and the next tick.
   @day.apply(action, now) catch refusal {

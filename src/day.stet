@@ -58,6 +58,28 @@ pub proof fn sent_back_family_finishes_again(day: Day, at: Size, id: TicketId, s
   passing_a_step_takes_its_finish(day.setup, day.events, at + 1, day.events.size, id, step)
 }
 
+// A counter has the step of its latest move. If it has a family for any other step, it had that one
+// before the move. A move that's been undone isn't among the events.
+pub proof fn moved_counter_calls_only_for_its_new_step(
+  day: Day,
+  at: Size,
+  id: CounterId,
+  step: Step,
+) {
+  require at < day.events.size, day.events[at].action == :move_counter(id, step)
+  require every later in at + 1..day.events.size {
+    not rules.is_move_of(day.events[later].action, id)
+  }
+
+  claim rules.step_of(day.board, id) == step
+  claim if day.board.counters.get(id)?.call is some(call) and call.step != step {
+    outcome(day.setup, day.events[..at]) is some((before, _))
+      and rules.had_call(before.counters, id, call)
+  }
+
+  other_events_keep_step(day.setup, day.events, at + 1, id)
+}
+
 fn opening_state(setup: Setup) -> (Board, ServiceTimes)? {
   (Board.new(setup.counters, setup.max_overtakes), ServiceTimes.new())
 }
@@ -137,6 +159,10 @@ pub fn Day.undo(edit self, now: Moment) {
   claim rules.standings(@board.tickets) == rules.standings(old @board.tickets)
   claim rules.advances_only_the_sent_back(old @events, old @board.tickets, @board.tickets)
   claim rules.new_calls_start_at(old @board.counters, @board.counters, now)
+  claim every id: Int {
+    rules.step_of(@board, id) == rules.step_of(old @board, id)
+      or rules.is_move_to_undo(old @events, id)
+  }
 
   at = @events.find_last_where(event => event.can_be_undone()) else return
   shown = @board.counters
@@ -145,6 +171,7 @@ pub fn Day.undo(edit self, now: Moment) {
   self = undone
   proof leaving_out_keeps_standings(old @events, at)
   proof leaving_out_advances_only_the_sent_back(old self, at, self)
+  proof leaving_out_moves_only_its_counter(old self, at, self)
   @repeat_new_calls(shown, now)
 }
 
@@ -181,11 +208,13 @@ fn Day.repeat_new_calls(edit self, shown: [Counter], now: Moment) {
   claim rules.standings(@board.tickets) == rules.standings(old @board.tickets)
   claim rules.advances_nobody(old @board.tickets, @board.tickets)
   claim rules.new_calls_start_at(shown, @board.counters, now)
+  claim rules.changes_only_calls(old @board.counters, @board.counters)
 
   for id in 0..@board.counters.size {
     invariant rules.standings(@board.tickets) == rules.standings(old @board.tickets)
     invariant rules.advances_nobody(old @board.tickets, @board.tickets)
     invariant rules.new_calls_start_at(shown, @board.counters[..id], now)
+    invariant rules.changes_only_calls(old @board.counters, @board.counters)
 
     call = @board.counters[id].call
     if call is none or call == shown.get(id)?.call { continue }

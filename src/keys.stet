@@ -54,6 +54,16 @@ spec fn is_key_to_undo_send_back(app: App, key: Key, id: Int) -> Bool {
     and rules.is_send_back_to_undo(app.day.events, id)
 }
 
+spec fn is_key_to_move(app: App, key: Key, counter: Int) -> Bool {
+  app.prompt is some(:step_for(named)) and named == counter and key is :letter('d' | 'c' | 's')
+}
+
+spec fn is_key_to_undo_move(app: App, key: Key, counter: Int) -> Bool {
+  app.prompt is some(:undo(_))
+    and key is :letter('y')
+    and rules.is_move_to_undo(app.day.events, counter)
+}
+
 pub fn press(edit app: App, key: Key, now: Moment) {
   claim every id in 0..app.day.board.tickets.size {
     before = rules.progress(old app.day.board.tickets, id)
@@ -61,6 +71,12 @@ pub fn press(edit app: App, key: Key, now: Moment) {
     may_advance =
       is_key_to_finish(old app, key, now, id) or is_key_to_undo_send_back(old app, key, id)
     after <= before or (after == before + 1 and may_advance)
+  }
+
+  claim every id: Int {
+    rules.step_of(app.day.board, id) == rules.step_of(old app.day.board, id)
+      or is_key_to_move(old app, key, id)
+      or is_key_to_undo_move(old app, key, id)
   }
 
   claim rules.new_calls_start_at(old app.day.board.counters, app.day.board.counters, now)
@@ -76,6 +92,10 @@ pub fn press(edit app: App, key: Key, now: Moment) {
   claim if old app.prompt is some(:number(_, _) | :reference(_) | :stray_key)
       and key is not :enter | :escape {
     app.prompt is not none
+  }
+
+  claim if old app.prompt is some(:counter_to_move | :step_for(_)) and key is :digit(_) {
+    app.prompt is some(:counter_to_move | :step_for(_)) and app.day == old app.day
   }
 
   if app.prompt is not none and key is :digit(digit) and digit > 0 {

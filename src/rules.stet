@@ -5,7 +5,7 @@ part booking_rules, proofs/overtakes
 import ./board { Action, Board, Call, Counter }
 import ./booking { Booking }
 import ./day { Event }
-import ./ticket { CheckIn, Kind, Ticket }
+import ./ticket { CheckIn, Kind, Step, Ticket }
 
 pub spec fn no_number_is_at_two_counters(counters: [Counter]) -> Bool {
   every i, one in counters {
@@ -56,6 +56,12 @@ pub spec fn keeps_setup(was: Board, now: Board) -> Bool {
   now.max_overtakes == was.max_overtakes and now.counters.size == was.counters.size
 }
 
+pub spec fn step_of(board: Board, counter: Int) -> Step? { board.counters.get(counter)?.step }
+
+pub spec fn is_move_of(action: Action, counter: Int) -> Bool {
+  action is :move_counter(named, _) and named == counter
+}
+
 pub spec fn moves_counters_only_as_asked(was: [Counter], action: Action, now: [Counter]) -> Bool {
   every id, counter in was {
     step = if action is :move_counter(named, to) and named == id { to } else { counter.step }
@@ -64,8 +70,8 @@ pub spec fn moves_counters_only_as_asked(was: [Counter], action: Action, now: [C
 }
 
 pub spec fn changes_only_calls(was: [Counter], now: [Counter]) -> Bool {
-  every id, counter in was {
-    id < now.size and now[id].step == counter.step and now[id].is_open == counter.is_open
+  now.size == was.size and every id, counter in was {
+    now[id].step == counter.step and now[id].is_open == counter.is_open
   }
 }
 
@@ -76,7 +82,7 @@ pub spec fn opens_and_closes_only_as_asked(was: [Counter], action: Action, now: 
   }
 }
 
-spec fn had_call(was: [Counter], id: Int, call: Call) -> Bool {
+pub spec fn had_call(was: [Counter], id: Int, call: Call) -> Bool {
   was.get(id)?.call is some(earlier) and earlier.ticket == call.ticket and earlier.step == call.step
 }
 
@@ -313,6 +319,12 @@ pub spec fn is_event_to_undo(events: [Event], at: Int) -> Bool {
 pub spec fn is_send_back_to_undo(events: [Event], id: Int) -> Bool {
   any at, event in events {
     is_event_to_undo(events, at) and event.action is :send_back(named) and named == id
+  }
+}
+
+pub spec fn is_move_to_undo(events: [Event], counter: Int) -> Bool {
+  any at, event in events {
+    is_event_to_undo(events, at) and is_move_of(event.action, counter)
   }
 }
 

@@ -80,3 +80,33 @@ proof fn passing_a_step_takes_its_finish(
     passing_a_step_takes_its_finish(setup, events, from, to - 1, id, step)
   }
 }
+
+proof fn other_events_keep_step(setup: Setup, events: [Event], count: Int, id: Int) {
+  require 0 <= count <= events.size
+  require every later in count..events.size { not rules.is_move_of(events[later].action, id) }
+  claim if outcome(setup, events) is some((end, _)) {
+    outcome(setup, events[..count]) is some((start, _))
+      and rules.step_of(start, id) == rules.step_of(end, id)
+      and if end.counters.get(id)?.call is some(call) {
+        rules.step_of(end, id) == call.step or rules.had_call(start.counters, id, call)
+      }
+  }
+
+  if count < events.size {
+    other_events_keep_step(setup, events[..events.size - 1], count, id)
+  }
+}
+
+proof fn leaving_out_moves_only_its_counter(was: Day, at: Int, now: Day) {
+  require rules.is_event_to_undo(was.events, at)
+  require now.setup == was.setup, now.events == was.events[..at] + was.events[at + 1..]
+  claim every id: Int {
+    rules.step_of(now.board, id) == rules.step_of(was.board, id)
+      or rules.is_move_to_undo(was.events, id)
+  } by {
+    other_events_keep_step(was.setup, now.events, at, id)
+    if not rules.is_move_of(was.events[at].action, id) {
+      other_events_keep_step(was.setup, was.events, at, id)
+    }
+  }
+}
