@@ -2,7 +2,7 @@
 import extra/term_ui as ui
 import extra/tui
 import ./app { App }
-import ./prompt { NumberCommand }
+import ./prompt { NumberCommand, step_key }
 import ./rules
 import ./ticket { Step }
 
@@ -115,7 +115,7 @@ pub fn press(edit app: App, key: Key, now: Moment) {
     (some(:counter_to_switch), :digit(digit)) if digit > 0 => app.open_or_close(digit - 1, now)
     (some(:counter_to_move), :digit(digit)) => app.choose_counter_to_move(digit, now)
     (some(:step_for(counter)), :letter(letter)) => {
-      chosen = Step.all.first_where(step => step.key == letter) else return
+      chosen = Step.all.first_where(step => step_key(step) == letter) else return
       app.move_counter(counter, chosen, now)
     }
     (some(:undo(_)), :letter('y')) => app.undo(now)

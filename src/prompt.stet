@@ -1,6 +1,6 @@
 // The keys that need more from the staff before they act.
 import ./board { Action }
-import ./ticket { CounterId, TicketId }
+import ./ticket { CounterId, Step, TicketId }
 
 pub type Prompt =
   | number(NumberCommand, typed: Text)
@@ -30,6 +30,12 @@ pub fn NumberCommand.action(self, id: TicketId) -> Action {
     :withdraw => :withdraw(id)
     :send_back => :send_back(id)
   }
+}
+
+pub table step_key(step: Step) -> Char {
+  :documents => 'd'
+  :clerk     => 'c'
+  :signing   => 's'
 }
 
 // Returns none if this can't be anybody's number.

@@ -5,10 +5,10 @@ import ./booking { Booking, Reference }
 pub const recall_delay = 2m
 const max_recalls = 2
 
-pub table Step | title: Str  | key: Char {
-  documents    | "Documents" | 'd'
-  clerk        | "Clerk"     | 'c'
-  signing      | "Signing"   | 's'
+pub table Step | title: Str {
+  documents    | "Documents"
+  clerk        | "Clerk"
+  signing      | "Signing"
 }
 
 // Positions in the board's lists, from 0. People see them counted from 1. Tickets are listed in the

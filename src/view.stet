@@ -5,6 +5,7 @@ import ./app { App }
 import ./attendance
 import ./counter_view
 import ./keys
+import ./prompt { step_key }
 import ./queue_view
 import ./ticket { Step }
 
@@ -94,7 +95,7 @@ fn help_lines(app: App) {
     some(:counter_to_switch) => question("Close or open which counter?", "Esc cancels")
     some(:counter_to_move) => question("Move which counter?", "Esc cancels")
     some(:step_for(counter)) => {
-      choices = Step.all.map(step => "{step.key} {step.name}").join(" · ")
+      choices = Step.all.map(step => "{step_key(step)} {step.name}").join(" · ")
       question("Move counter {counter + 1} to which step?", "{choices} · Esc cancels")
     }
     some(:undo(description)) => question("Undo this? {description}", "y yes · n no")
