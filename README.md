@@ -22,7 +22,7 @@ Use a terminal of 80 by 24 or more. The digits grow with the screen, a new call 
 | `r`, number, Enter | That family has returned, after any of those three. |
 | `b`, number, Enter | Sends that family back to the last step that it finished, even once it's registered, and can be repeated. It keeps its seniority, and a held place stays held. It's refused for a family that has gone home. |
 | `c`, counter | Closes a counter once its family is done, or opens it again. |
-| `t`, counter, then `d`, `c` or `s` | Moves a counter to documents, clerk or signing for the rest of the day. It stays open or closed. If it has a family, it finishes that family's step first, and until then an open counter's tile shows the new step after an arrow, as in "→ Clerk". |
+| `t`, counter, then `d`, `c` or `s` | Moves a counter to documents, clerk or signing, until it's moved again or the day ends. It stays open or closed. If it has a family, it finishes that family's step first, and until then an open counter's tile shows the new step after an arrow, as in "→ Clerk". |
 | `u`, then `y` | Undoes the latest action, and can be repeated. It never takes back an issued number, a check-in or an early family's becoming an appointment, and never takes a family from a counter that had no part in that action. |
 | Esc | Cancels a question. |
 | `q` or Ctrl-C, then `y` | Quits. Ctrl-C replaces any open question. A signal from outside stops the board without asking. |
@@ -73,6 +73,13 @@ Check-ins are saved with the day. After a restart with an edited list, or with n
 - An early family whose moment has come is an appointment at the start, after each tick, and for the calls that any action but an undo makes. Becoming one changes nothing else about it, any other family or any counter.
 - The queue's rules, such as the limit on overtakes, cover early and late families as they do other walk-ins.
 
+**Moving a counter.** The claims are in src/board.stet, src/day.stet, src/app.stet and src/keys.stet. The queue's rules hold however the counters are moved.
+
+- A move is refused just when the counter doesn't exist, or already has that step. It doesn't open or close the counter, or take a family from it.
+- Within a day, a counter's step changes only by `d`, `c` or `s` in the question about that counter, or by the `y` that undoes its move. Time passing changes none. That each letter picks the right step is only tested.
+- A counter has the step of its latest move that hasn't been undone. If it has a family for any other step, it had that family, for that step, when it was moved.
+- A digit that's typed in either question changes nothing in the day, and leaves one of the two open.
+
 **Undo,** in src/day.stet.
 
 - The board is always the one that the day's events give. An undo takes out just the staff's latest action, other than issuing a number or checking one in. So the rules above hold for the day without that action: an overtake that's undone no longer counts.
@@ -96,6 +103,7 @@ None of the proofs rules out a panic. That the events left after an undo can all
 
 - That a missed number sits out the whole two minutes, and is held only after two recalls. The queue is compared with a plain model over random days, for all 84 layouts that the options allow.
 - That a `b` forgets missed calls and leaves the service times alone, and that undoing it gives the step back.
+- That a service that ends after its counter was moved is timed as the family's own step, and that the tile, the ranges and the door's warning follow a move. The simulated offices below move no counters.
 - Reading the list, picking out each day's bookings, refusing a reference that isn't among them, and counting those to come. The built program is run with a year of 100 bookings a day.
 - That a booking that hasn't been checked in changes no call. The queue is never given the list, and boards with different lists are compared as the same random keys are typed into both.
 - The options and the screen, that each key does its job, and that capitals and special keys are recognized. So is the refusal of a counter's key that's held down, runs on from `c` or is delayed by a slow save.
