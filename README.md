@@ -51,51 +51,54 @@ Check-ins are saved with the day. After a restart with an edited list, or with n
 
 ## What's proved
 
-**The queue,** for every action and every layout of counters. The claims are in src/board.stet, and their terms are in src/rules.stet.
+These rules are about one board's record of one day. That the screen shows that record, and that a command acts on the number or the counter that was typed, are only tested.
+
+**The queue,** for every layout of counters and every action but an undo, which has its own rules below. The claims are in src/board.stet, and their terms are in src/rules.stet.
 
 - A number is never at two counters at once.
 - A family is only called for its next step. It moves on by one step when its counter finishes with it, goes back by one when it's sent back, and changes step at no other time.
 - Nobody is called ahead of a lower number that's waiting for the same step, except an appointment ahead of a walk-in. A returning family keeps its number and its step, and so its seniority.
 - A family that's sent back keeps its number, its kind and its count of overtakes. Every other family keeps its step, and its counter if it's at one.
-- Unless that's undone, the family isn't registered until counters for that step and every later one have finished with it again. This claim is in src/day.stet.
-- Later appointments are called ahead of a waiting walk-in no more than the set number of times in its whole visit. Its count rises by one for each later appointment that's called before it, and for no other reason. Counters that call at the same moment do so in the order of their numbers.
+- A family that's sent back isn't registered until it has finished that step and every later one again, unless the `b` is undone. This claim is in src/day.stet.
+- Later appointments are called ahead of a waiting walk-in no more than the set number of times in its whole visit. Each later appointment that's called while it waits in line for the same step counts as one overtake, and nothing else does. Counters that call at the same moment do so in the order of their numbers.
 - A walk-in is called while an appointment waits for that step only if some walk-in ahead of the appointment has reached that limit.
 - Nobody waits in line while an open counter for their step is free.
 - A closed counter calls no new number, and a counter opens or closes just when it's asked to.
 - No number is dropped or given out twice, and a family only leaves the line by being called or by an action that names it.
 - A number can always be issued, a busy counter can always finish, and a family that's away can always return. One that has finished a step can always be sent back, unless it has gone home. A refused action changes nothing.
 
-**Bookings.** The claims are in src/board.stet, src/app.stet and src/keys.stet, and their terms are in src/booking_rules.stet. They start from the booked time that a check-in is given, and go by the clock as it was at each action. Finding that time in the list is only tested.
+**Bookings.** The claims are in src/board.stet, src/app.stet and src/keys.stet, and their terms are in src/booking_rules.stet. They take the booked time and the clock on trust. Finding a reference's time in the list is only tested.
 
 - A check-in issues an appointment just when it's on time.
 - A booking never has two numbers at once. It never makes one an appointment more than 15 minutes before its time, or if that number checked in late.
 - No key takes a family's booking or its priority, unless it has gone home. A number that has lost its booking stays a walk-in.
-- An early family whose moment has come is an appointment at the start, after each tick, and for the calls that any action but an undo makes. Becoming one changes nothing else about it, any other family or any counter.
+- From 15 minutes before its booking, an early family is made an appointment when the board starts, at each tick of its clock, and before any action but an undo calls anyone. That changes nothing else about it, any other family or any counter.
 - The queue's rules, such as the limit on overtakes, cover early and late families as they do other walk-ins.
 
 **Moving a counter.** The claims are in src/board.stet, src/day.stet, src/app.stet and src/keys.stet. The queue's rules hold however the counters are moved.
 
 - A move is refused just when the counter doesn't exist, or already has that step. It doesn't open or close the counter, or take a family from it.
 - Within a day, a counter's step changes only by `d`, `c` or `s` in the question about that counter, or by the `y` that undoes its move. Time passing changes none. That each letter picks the right step is only tested.
-- A counter has the step of its latest move that hasn't been undone. If it has a family for any other step, it had that family, for that step, when it was moved.
-- A digit that's typed in either question changes nothing in the day, and leaves one of the two open.
+- A counter has the step of its latest move that hasn't been undone. The only family that it can have for an old step is the one that it had when it was moved.
+- A digit that's typed while the board asks which counter to move, or to which step, frees no counter and changes nothing else in the day. The board goes on asking.
 
 **Undo,** in src/day.stet.
 
-- The board is always the one that the day's events give. An undo takes out just the staff's latest action, other than issuing a number or checking one in. So the rules above hold for the day without that action: an overtake that's undone no longer counts.
+- An undo leaves the day as if the staff's latest action had never happened, passing over issued numbers and check-ins. The rules above hold for that corrected day, so an overtake that's undone no longer counts.
 - It keeps every issued number, its kind and its check-in, and moves nobody on to a later step, except that undoing a `b` may move that one family on by one.
-- A call that it makes or brings back counts as made at that moment.
-- An action can always be undone if nothing has happened since. A refused undo changes nothing.
+- A call that it makes or brings back is announced afresh, so that counter's key can't finish it for two seconds.
+- Any action but issuing a number or checking one in can be undone if nothing has happened since. A refused undo changes nothing.
 
 That an undo takes no family from a counter that the action left alone is checked on every undo, and tested over random days.
 
-**The keys,** in src/keys.stet. The proof starts once the terminal's input has been turned into a key, and goes by the clock that it's given.
+**The keys,** in src/keys.stet. The proof starts once the terminal's input has been turned into a key, and takes the clock on trust. It doesn't cover Ctrl-L or Ctrl-Z, which never get that far. Ctrl-Z suspends the board without asking, until `fg` is typed in the shell (see REVIEWS.md).
 
-- Only the key of its own counter moves a family on, by no more than one step, and only with no question open and not within two seconds of the call. The one exception is the `y` that undoes a `b` for that family. Time passing moves nobody on, and each tick of the clock leaves no missed number that has sat out for two minutes.
+- Only the key of its own counter moves a family on, by no more than one step, and only with no question open and not within two seconds of the call. The one exception is the `y` that undoes a `b` for that family.
+- Time passing moves nobody on. After each tick of the clock, no number that was missed two minutes ago or more is still sitting out.
 - Any letter but `w` and `a` that's typed with no question open opens a question or pauses the counters' keys. After a question about a number or a reference, or a pause, no digit frees a counter until Enter or Esc is pressed, or another question has been closed.
-- Ctrl-C always opens the question about quitting, and changes nothing in the queue. That only a `y` to that question quits is only tested.
+- Ctrl-C always opens the question about quitting, and changes nothing in the queue. It's tested, but not proved, that quitting takes a `y`.
 
-**Saving,** in src/storage.stet. If loading reads the bytes that saving wrote, it gives exactly the same day: the queue, the counters, the service times and what can be undone. The proof stops at the disk.
+**Saving,** in src/storage.stet. If loading reads the bytes that saving wrote, it gives exactly the same day: the queue, the counters, the service times and what can be undone. The proof stops at the disk. Opening a day that an older build saved, and keeping a second board out of the folder, are only tested.
 
 None of the proofs rules out a panic. That the events left after an undo can all be played again is checked at run time, and tested.
 
