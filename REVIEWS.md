@@ -34,3 +34,36 @@ All of it was in the built program, on a terminal. Long days were loaded from fi
 - Size: with 2,000 numbers, 1,000 of them waiting, and 500 bookings, an issue, a finish, a move and an undo each took under 0.2 s.
 
 Not tried: a change of the clocks, a full disk, and the accuracy of the estimates over whole days.
+
+## 2027-01-08, second review, at 4838f26
+
+The code hasn't changed since the review above, so its bugs and questions still stand.
+
+### Bug
+
+**While the terminal's output is held up, a doubled key sends a family past a step that it was never seen for.**
+- Input: type `www`, and wait three seconds. From another shell, hold the board's output with `python3 -c 'import termios as t; t.tcflow(0, t.TCOOFF)' < TTY`, where TTY is the board's terminal. Press `1` twice, 0.2 s apart. Three seconds later, let the output go with `TCOON`. This stands in for Scroll Lock on a Linux console, or a serial screen's flow control, neither of which was at hand.
+- Right answer: counter 1 calls number 3, and the second press is refused as "Too quick", as it is when nothing is held up, and during a slow save. SPEC.md says that a number is never sent past an unfinished step. NOTES.md refuses a counter's key within two seconds of its call, and presses less than 0.7 s apart.
+- What it did: within 50 ms of the screen's coming back, counter 1 was free and number 3 was at clerk's counter 4, with its documents unchecked. The status line said only "Counter 1 has finished." Presses one or three seconds apart did the same, as when someone tries again because the screen didn't change. README.md's proved "not within two seconds of the call" doesn't prevent it.
+
+### For the owner to decide
+Each of these was seen, and could be what was meant.
+
+- **Should `x` free a mistyped reference once that number is registered?** README.md gives `x` as the remedy, but the slip may only come out when the real family arrives. After `a418` Enter for `a417` Enter, and `1`, `3`, `5`, the real 418 is refused as "already checked in, as number 1", and `x1` is refused too: "That family's visit is over." `b1` and then `x1` works, but nothing says so, and it calls number 1 back to signing and records it as gone home unfinished.
+- **Should a `w` that's held down issue just one number?** Held for a second and a half, it issued 31, and with two hours until closing, the door of an empty room said "APPOINTMENTS ONLY". They can't be undone, so each needs its own `x`.
+- **Should a command's letter be ignored, without a word, in another's question?** With 13 numbers issued, `h1`, a forgotten Enter, and `r2` Enter holds number 12. `xh3` Enter, where the `h` was meant to correct the `x`, sends number 3 home. The door's `w` during someone else's `h` or `c` issues nothing.
+- **Should an appointment that never answers use up the overtakes?** With one document counter, walk-ins 1 to 5 and appointment 6, number 6 was called, missed, recalled and sent home. That spent both overtakes of those still waiting, so appointment 7 waited behind 4 and 5, though no appointment had been served.
+- **Should a recall leave the status line alone, as a promotion does?** "Number 5 is issued (walk-in). It's late for its booking at 08:58." gave way to "Missed numbers are back in line." in under a second. Nothing else tells the attendant that the family was late.
+
+### What was tried, and found right
+It was in the built program on a terminal, except where it says otherwise.
+
+- Queues and ranges, against a separate model, from days written to files, with overtaking limits of 0 to 3. The queues matched on all 810 screens. With fixed service times and moved counters, all 2,139 ranges held the true wait.
+- Accuracy over 30 whole days with random times, and no holds, misses or bookings: 84% of ranges were right, and 76% when counters were moved to the busiest step through the day. Under 1% were overrun by more than ten minutes.
+- Older days: random keys were typed into builds of fa989db, e2e0689, 3013693 and 23dfc97. All twelve days opened with the same counters and queues.
+- The clocks going forward and back while the board ran, with bookings in the skipped and the repeated hour. In a simulation with `--save`, the clock was also set an hour and a day wrong, and then put right.
+- Saving: a write that fails partway, by a limit on file size, keeps the old file, shows NOT SAVED and recovers. The day survives its terminal being closed during a question. Eighteen odd `--save` paths, including links, were each used or plainly refused.
+- Keys: Esc followed at once by `X`, `P`, `O` or `[`, the keypad, a console's function keys, and letters and digits that aren't ASCII. Eight settings of TERM, the locale and NO_COLOR.
+- Memory stayed under 4 MB through 400 holds and undos.
+
+Not tried: a real console, and a disk that's really full.
