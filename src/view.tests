@@ -846,3 +846,21 @@ test "a counter's digit that's held down through its move doesn't free it" {
   expect room.steps() == Room.busy().steps()
   expect room.type_slowly("1").contains("Counter 1 has finished.")
 }
+
+const ctrl_z = "\x1a"
+
+test "Ctrl-Z pauses the counters' keys" {
+  var room = Room.usual()
+  _ = room.press("wwww")
+  _ = room.wait(3s)
+  expect room.press("{ctrl_z}12").contains("That key did nothing.")
+  expect room.numbers() == [1, 2, none, none, none]
+  _ = room.press(escape)
+  _ = room.wait(1s)
+  _ = room.press("1")
+  expect room.numbers() == [3, 2, 1, none, none]
+}
+
+test "Ctrl-Z leaves a question open" {
+  expect screen_after("wwwwh{ctrl_z}3\r").contains("Number 3's place is held.")
+}
