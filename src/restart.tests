@@ -286,6 +286,31 @@ test "no key stops the board as the day changes" with scenarios {
   })
 }
 
+// What a program sends to give the terminal back to the shell.
+const leave_screen = "\x1b[?1049l"
+
+test "whenever it's typed, no key but a yes to quitting takes the board off the screen"
+    with scenarios {
+  (opener, clock_change) = each(("", 0h), ("h1", 0h), ("t1", 0h), ("q", 0h), ("", 24h))
+  scenarios.run(main.main, autostart: false, () => {
+    board = switch_on("--save days")
+    for code in 0..128 {
+      key = Char(u8(code))
+      if opener == "q" and key is 'y' | 'Y' { continue }
+      press(board, "\x1b", "q quit")
+      board.type_text("w{opener}")
+      _ = tasks.sleep(100ms)
+      move_clock(clock_change)
+      board.type_text("{key}")
+      expect board.wait_for_exit(100ms) is none
+      expect not board.terminal_output().contains(leave_screen)
+    }
+
+    board.type_text("{ctrl_c}y")
+    expect board.wait_for_exit(5s) == 0 and board.terminal_output().contains(leave_screen)
+  })
+}
+
 test "a list that's bad or can't be read stops the start" with scenarios {
   (file, reason) = each(
     ("repeated.csv", "line 3 of the bookings: that reference is already booked on that date"),
