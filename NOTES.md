@@ -12,7 +12,7 @@
 6. My number is never lost, or given to another family that day.
 7. Sending another family back never changes my step, or takes me from a counter.
 8. An undo moves me forward only if it undoes a `b` that named me, and only by the step that the `b` took away.
-9. No key switches the board off, except a `y` when it asks whether to.
+9. No key takes the board off the screen, except a `y` when it asks whether to quit.
 10. A booking never gives priority to two numbers at once, never earlier than 15 minutes before its time, and never to a family that checked in late.
 11. A booking that hasn't been checked in never changes who's called, or when.
 12. An undo never takes back my check-in, or my becoming an appointment. Once my booking has been checked in again for another number, I'm a walk-in for good.

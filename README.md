@@ -27,7 +27,7 @@ Use a terminal of 80 by 24 or more. The digits grow with the screen, a new call 
 | Esc | Cancels a question. |
 | `q` or Ctrl-C, then `y` | Quits. Ctrl-C replaces any open question. A signal from outside stops the board without asking. |
 
-Capitals work too. Any other key may be a mistyped command, so it pauses the counters' keys until Enter or Esc.
+Capitals work too. Any other key, even Ctrl-Z, may be a mistyped command, so it pauses the counters' keys until Enter or Esc. If a question is open, it stays open.
 
 ## Bookings
 
@@ -91,12 +91,12 @@ These rules are about one board's record of one day. That the screen shows that 
 
 That an undo takes no family from a counter that the action left alone is checked on every undo, and tested over random days.
 
-**The keys,** in src/keys.stet. The proof starts once the terminal's input has been turned into a key, and takes the clock on trust. It doesn't cover Ctrl-L or Ctrl-Z, which never get that far. Ctrl-Z suspends the board without asking, until `fg` is typed in the shell (see REVIEWS.md).
+**The keys,** in src/keys.stet. The proof starts once the terminal's input has been turned into a key, and takes the clock on trust. It doesn't cover Ctrl-L, which never gets that far.
 
 - Only the key of its own counter moves a family on, by no more than one step, and only with no question open and not within two seconds of the call. The one exception is the `y` that undoes a `b` for that family.
 - Time passing moves nobody on. After each tick of the clock, no number that was missed two minutes ago or more is still sitting out.
 - Any letter but `w` and `a` that's typed with no question open opens a question or pauses the counters' keys. After a question about a number or a reference, or a pause, no digit frees a counter until Enter or Esc is pressed, or another question has been closed.
-- Ctrl-C always opens the question about quitting, and changes nothing in the queue. It's tested, but not proved, that quitting takes a `y`.
+- Ctrl-C always opens the question about quitting, and changes nothing in the queue. It's tested, but not proved, that no key but that question's `y` takes the board off the screen.
 
 **Saving,** in src/storage.stet. If loading reads the bytes that saving wrote, it gives exactly the same day: the queue, the counters, the service times and what can be undone. The proof stops at the disk. Opening a day that an older build saved, and keeping a second board out of the folder, are only tested.
 

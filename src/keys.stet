@@ -20,11 +20,11 @@ pub fn listen(edit app: App, now: Moment) {
   })
 }
 
-// Returns none for what isn't a key, and for Ctrl-L and Ctrl-Z, which the library handles.
+// Returns none for what isn't a key, and for Ctrl-L, at which the library redraws the screen.
 fn key_of(event: tui.Event) -> Key? {
   match event {
     :key(:char('c'), :ctrl) => :ctrl_c
-    :key(:char('l' | 'z'), :ctrl) => none
+    :key(:char('l'), :ctrl) => none
     :key(:char(typed), :plain) => if typed.to_digit(10) is some(digit) {
       :digit(digit)
     } else {

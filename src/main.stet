@@ -50,7 +50,6 @@ const min_pause_before_retry = 1s
 const screen_options = ui.Options { uses_mouse: false, uses_alt: false }
 
 type Failure { message: LogLine }
-type Ending = quit | interrupted | new_day
 
 type State {
   app: App,
@@ -71,16 +70,40 @@ pub fn main() -> u8 {
 fn run(options: Options, local: Zone) -> u8 {
   list = if options.bookings is some(file) { some(read_list(file.path())) } else { none }
   _lock = if options.save is some(folder) { some(lock(folder.path())) } else { none }
-  loop {
-    match run_day(options, list, local) {
-      :quit => return 0
-      :interrupted => return 130  // as a shell reports Ctrl-C
-      :new_day => {}
+  var state = open_day(options, list, local)
+
+  // The terminal is kept overnight, since in its usual mode Ctrl-C or Ctrl-Z would be a signal.
+  (ending, received) = terminal.full_screen(time_to_stop, screen => with ScreenIo = screen.io() {
+    run_days(edit state, options, list, local)
+  }) catch e {
+    fail match e {
+      Failure(failure) => failure
+      terminal.NoTerminal(reason) => Failure { message: "can't use the terminal: {reason}" }
+      system.FsError(reason) => Failure { message: "can't use the terminal: {reason}" }
     }
+  }
+
+  // If a signal stopped the program, it exits by that signal once main has returned.
+  if received is some(signal) { Signals.exit_with_signal(signal) }
+  close_day(edit state)
+  if received is not none or ending is :interrupted { return 130 }  // as a shell reports Ctrl-C
+  0
+}
+
+// Runs the view until the staff quit or it's interrupted. The last day is left in `state`.
+fn run_days(edit state: State, options: Options, list: List<Entry>?, local: Zone) -> ui.Ending {
+  loop {
+    ending = ui.run(edit state, screen_options, (edit draft, edit provider) => {
+      with ui.View = edit provider { show(edit draft) }
+    })
+
+    if ending is :interrupted or not state.is_day_over { return ending }
+    close_day(edit state)
+    state = open_day(options, list, local)
   }
 }
 
-fn run_day(options: Options, list: List<Entry>?, local: Zone) -> Ending {
+fn open_day(options: Options, list: List<Entry>?, local: Zone) -> State {
   now = Clock.now()
   date = local.to_local(now).date
   closing = moment_of(local, LocalTime { date, time: options.closes })
@@ -93,12 +116,13 @@ fn run_day(options: Options, list: List<Entry>?, local: Zone) -> Ending {
     state.app.refuse("Today keeps the counters and the overtaking limit that it began with.")
   }
 
-  ending = run_on_screen(edit state)
+  state
+}
+
+fn close_day(edit state: State) {
   save_changes(edit state) catch e {
     fail Failure { message: "the last changes weren't saved: {e}" }
   }
-
-  ending
 }
 
 fn read_list(file: Path) -> List<Entry> {
@@ -151,22 +175,6 @@ fn autosave(edit state: State) {
       state.save_failed_at = Clock.monotonic()
     }
   }
-}
-
-// Takes over the terminal, runs the view until it ends, and then puts the terminal back.
-fn run_on_screen(edit state: State) -> Ending {
-  (ending, received) = terminal.full_screen(time_to_stop, screen => with ScreenIo = screen.io() {
-    ui.run(edit state, screen_options, (edit draft, edit provider) => with ui.View = edit provider {
-      show(edit draft)
-    })
-  }) catch e {
-    fail Failure { message: "can't use the terminal: {e}" }
-  }
-
-  // If a signal stopped the program, it exits by that signal once main has returned.
-  if received is some(signal) { Signals.exit_with_signal(signal) }
-  if received is not none or ending is :interrupted { return :interrupted }
-  if state.is_day_over { :new_day } else { :quit }
 }
 
 fn show(edit state: State) {

@@ -107,6 +107,16 @@ test "quitting with changes that can't be saved is a failure" with scenarios {
   })
 }
 
+test "changes that can't be saved as the day ends are a failure too" with scenarios {
+  scenarios.run(main.main, autostart: false, () => {
+    board = switch_on("--save days")
+    set_disk_fault(:full)
+    press(board, "w", "NOT SAVED")
+    move_clock(24h)
+    expect board.wait_for_exit(5s) == 1 and board.stderr().contains("last changes weren't saved")
+  })
+}
+
 test "a damaged file is refused and left alone" with scenarios {
   impossible_event = `{"time":"2027-01-07T09:00:00Z","action":{"finish":0}}`
   damaged = each(
@@ -297,8 +307,7 @@ test "whenever it's typed, no key but a yes to quitting takes the board off the 
     for code in 0..128 {
       key = Char(u8(code))
       if opener == "q" and key is 'y' | 'Y' { continue }
-      press(board, "\x1b", "q quit")
-      board.type_text("w{opener}")
+      board.type_text("\x1bw{opener}")
       _ = tasks.sleep(100ms)
       move_clock(clock_change)
       board.type_text("{key}")
