@@ -864,3 +864,17 @@ test "Ctrl-Z pauses the counters' keys" {
 test "Ctrl-Z leaves a question open" {
   expect screen_after("wwwwh{ctrl_z}3\r").contains("Number 3's place is held.")
 }
+
+test "a digit that runs on from a move frees no counter" {
+  // t12 was meant to be r12, and leaves a question that the c of c2 then answers.
+  var room = Room.usual()
+  _ = room.press("wwwwwt12\r")
+  _ = room.wait(3s)
+  _ = room.press("c")
+  _ = room.wait(200ms)
+  expect room.press("2").contains("Too quick.")
+  expect room.captions()[0] == "→ Clerk" and room.numbers() == [1, 2, none, none, none]
+  _ = room.wait(1s)
+  _ = room.press("2")
+  expect room.numbers() == [1, 3, 2, none, none]
+}
