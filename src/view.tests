@@ -878,3 +878,22 @@ test "a digit that runs on from a move frees no counter" {
   _ = room.press("2")
   expect room.numbers() == [1, 3, 2, none, none]
 }
+
+test "whatever question was left open, a command's digits free no counter" {
+  opener = each("", "j", "h", "h1", "a", "c", "t", "t1", "t2", "t3", "c3u", "q")
+  letter = Char(u8('a') + u8(each(0..26)))
+  var room = Room.busy()
+  room.app = App.new(room.app.day, [], Zone.new_utc(), opening + 7h, room.now)
+  _ = room.press(opener)
+  _ = room.wait(3s)
+
+  // These are whole commands, and digits after them are the counters' keys.
+  if (opener, letter) is ("", 'w') | ("c3u" | "q", 'y' | 'n') { return }
+  first_event = room.app.day.events.size
+  for key in "{letter}1231\r".chars {
+    _ = room.press("{key}")
+    _ = room.wait(699ms)
+  }
+
+  expect not room.app.day.events[first_event..].any(event => event.action is :finish(_))
+}
