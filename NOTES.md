@@ -40,7 +40,7 @@
 - Capital letters work as small ones do.
 - A key that does nothing may be a mistyped command, so the digits after it free no counter until Enter or Esc is pressed, or another question has been closed. The letters still work.
 - A counter's key is refused within two seconds of its call, and while the key is held down, whatever else is typed. Presses less than 0.7 s apart count as holding it, and time that's spent saving is left out of that gap. Both go by the wall clock, so a press can get through just as that's corrected.
-- So are digits that run on from the answer to `c`, less than 0.7 s apart, and those that are typed while a change takes that long to save.
+- So are digits that run on from the answer to `c`, or from the letter that moves a counter, less than 0.7 s apart, and those that are typed while a change takes that long to save.
 - An undo is refused if it would take a family from a counter that the undone action left alone. That can only happen once a newcomer or a recalled number has been called since.
 - A call that an undo makes or brings back is a new call: it's yellow, and its counter's key is refused for two seconds. Its length isn't known, so it's left out of the recent service times. While it lasts, the estimates date it as if the wrong key had never been pressed.
 - The door's warning is advice. A number can still be issued, and counters keep calling after closing time.

@@ -109,7 +109,7 @@ None of the proofs rules out a panic. That the events left after an undo can all
 - That a service that ends after its counter was moved is timed as the family's own step, and that the tile, the ranges and the door's warning follow a move. The simulated offices below move no counters.
 - Reading the list, picking out each day's bookings, refusing a reference that isn't among them, and counting those to come. The built program is run with a year of 100 bookings a day.
 - That a booking that hasn't been checked in changes no call. The queue is never given the list, and boards with different lists are compared as the same random keys are typed into both.
-- The options and the screen, that each key does its job, and that capitals and special keys are recognized. So is the refusal of a counter's key that's held down, runs on from `c` or is delayed by a slow save.
+- The options and the screen, that each key does its job, and that capitals and special keys are recognized. So is the refusal of a counter's key that's held down, runs on from `c` or a move, or is delayed by a slow save.
 - That each change is saved in the right day's file before it's drawn, and the start of a new day. The tests include power cuts and a full disk.
 - The ranges and the door's warning, in simulated registries. In a busy room with no new arrivals, at least 80% of the ranges shown turn out right.
 

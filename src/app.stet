@@ -207,6 +207,7 @@ pub fn App.choose_counter_to_move(edit self, number: Int, now: Moment) {
 
 pub fn App.move_counter(edit self, counter: CounterId, step: Step, now: Moment) {
   if @act(:move_counter(counter, step), now) { @prompt = none }
+  @stray_digits_at = now
 }
 
 pub fn App.ask_to_undo(edit self) {
