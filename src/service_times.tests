@@ -25,3 +25,7 @@ test "a negative time is ignored" { expect paces_after([-1h]) == paces_after([])
 test "the paces are in order" (seconds: List<i32>) {
   expect paces_after(seconds.map(count => 1s * count)).is_sorted()
 }
+
+test "a step that always takes long is expected to" {
+  expect paces_after(List.filled(10, 40m)) == [40m, 40m, 40m]
+}

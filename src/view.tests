@@ -897,3 +897,20 @@ test "whatever question was left open, a command's digits free no counter" {
 
   expect not room.app.day.events[first_event..].any(event => event.action is :finish(_))
 }
+
+test "a lunch with both counters' keys forgotten doesn't spoil the estimates" {
+  // The last two checks take 64, 31 or exactly 30 minutes.
+  (last_check, range, door) =
+    each((64m, "15-16", "should finish about 15:51."), (31m, "15-16", ""), (30m, "15-58", ""))
+
+  var room = Room.usual()
+  _ = room.wait(7h - 194m)
+  _ = room.press("w".repeat(24))
+  for check in List.filled(5, 4m) + [last_check] {
+    _ = room.wait(check)
+    _ = room.press("12")
+  }
+
+  screen = room.wait(3s)
+  expect screen.contains("│ 21 {range} min │") and screen.contains(door)
+}
