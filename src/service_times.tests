@@ -1,3 +1,5 @@
+import random
+
 // Returns the quick, usual and slow times of a clerk who has taken these.
 fn paces_after(times: [Duration]) -> List<Duration> {
   var recent = ServiceTimes.new()
@@ -28,4 +30,15 @@ test "the paces are in order" (seconds: List<i32>) {
 
 test "a step that always takes long is expected to" {
   expect paces_after(List.filled(10, 40m)) == [40m, 40m, 40m]
+}
+
+test "long breaks in up to half of the times raise no estimate above the real work" (seed: Int) {
+  var rng = random.new(seed)
+  breaks = rng.between(1, 5)
+  most_seconds = rng.between(1, 3600)
+  work = List.filled_by(10 - breaks, _ => 1s * rng.between(1, most_seconds))
+  longest = work.max() else panic("at least half are work")
+  var times = work + List.filled_by(breaks, _ => max(30m, longest * 3) + 1s * rng.between(1, 7200))
+  rng.shuffle(edit times)
+  expect paces_after(times).all(pace => pace <= longest)
 }
