@@ -44,7 +44,7 @@
 - An undo is refused if it would take a family from a counter that the undone action left alone. That can only happen once a newcomer or a recalled number has been called since.
 - A call that an undo makes or brings back is a new call: it's yellow, and its counter's key is refused for two seconds. Its length isn't known, so it's left out of the recent service times. While it lasts, the estimates date it as if the wrong key had never been pressed.
 - The door's warning is advice. A number can still be issued, and counters keep calling after closing time.
-- A range is the time until the number's next call. Its ends use the means of the quicker and the slower half of each step's last ten services, and the door's warning uses the mean of all ten. The longest counts as no more than three times the second longest.
+- A range is the time until the number's next call. Its ends use the means of the quicker and the slower half of each step's last ten services, and the door's warning uses the mean of all ten. Once breaks have been counted as README.md says, the longest counts as no more than three times the second longest.
 - The day starts with guesses of 2 to 6 minutes for documents, 5 to 11 for a clerk and 2 to 4 for signing.
 - Estimates suppose that nobody arrives but the bookings to come, that held places stay held, that closed counters stay closed and that no more counters are moved. A number whose step has no open counter shows "paused".
 - The ranges and the door's warning must stay at least as accurate as the tables in README.md require. Days with bookings have their own limits.

@@ -29,6 +29,8 @@ Use a terminal of 80 by 24 or more. The digits grow with the screen, a new call 
 
 Capitals work too. Any other key, even Ctrl-Z, may be a mistyped command, so it pauses the counters' keys until Enter or Esc. If a question is open, it stays open.
 
+The estimates come from each step's last ten service times. Keys that are forgotten over lunch don't spoil them: a time that's over 30 minutes, and also over three times the middle one, counts as that middle one. Of two middle times, that's the shorter. A shorter break still counts, and so does one that lengthens most of the recent times.
+
 ## Bookings
 
 `--bookings FILE` is read once, at the start. Each line has a date, a local time and a reference of one to six digits, whose leading zeros don't matter:
@@ -111,6 +113,7 @@ None of the proofs rules out a panic. That the events left after an undo can all
 - That a booking that hasn't been checked in changes no call. The queue is never given the list, and boards with different lists are compared as the same random keys are typed into both.
 - The options and the screen, that each key does its job, and that capitals and special keys are recognized. So is the refusal of a counter's key that's held down, runs on from `c` or a move, or is delayed by a slow save.
 - That each change is saved in the right day's file before it's drawn, and the start of a new day. The tests include power cuts and a full disk.
+- That long breaks are left out of the service times.
 - The ranges and the door's warning, in simulated registries. In a busy room with no new arrivals, at least 80% of the ranges shown turn out right.
 
 Four offices are also played for ten whole days each, with arrivals, appointments, held places and missed calls, but no list of bookings. The estimates lean toward being too hopeful there, since they don't foresee appointments or families that step out or return.

@@ -3,8 +3,12 @@ import ./ticket { Step }
 
 const remembered_count = 10
 
-// A key that's forgotten over lunch would look like an hour's service, so a time counts as no more
-// than this many times the second longest.
+// Keys that are forgotten over lunch would look like an hour's service at every busy counter. So a
+// time that's over both of these limits counts as the middle one.
+const break_time = 30m
+const break_factor = 3
+
+// After that, a time counts as no more than this many times the second longest.
 const outlier_factor = 3
 
 // The day starts with these times, and forgets them as real ones come in.
@@ -35,7 +39,7 @@ pub fn ServiceTimes.add(edit self, step: Step, time: Duration) {
 
 // Returns the mean of the step's recent times, or of their quicker or slower half.
 pub fn ServiceTimes.expected(self, step: Step, pace: Pace) -> Duration {
-  times = @by_step[Int(step)].sorted()
+  times = without_breaks(@by_step[Int(step)]).sorted()
   half = times.size / 2
   chosen = match pace {
     :quick => times[..half]
@@ -46,4 +50,9 @@ pub fn ServiceTimes.expected(self, step: Step, pace: Pace) -> Duration {
   var total = 0s
   for time in chosen { total += min(time, times[times.size - 2] * outlier_factor) }
   total / chosen.size
+}
+
+fn without_breaks(times: Times) -> List<Duration> {
+  middle = times.sorted()[(times.size - 1) / 2]  // of two, the shorter
+  times.map(time => if time > break_time and time > middle * break_factor { middle } else { time })
 }

@@ -15,7 +15,22 @@ test "only the last ten times count" {
 }
 
 test "one forgotten key doesn't swamp the rest" {
-  expect paces_after(List.filled(9, 5m) + [2h]) == [5m, 6m, 7m]
+  expect paces_after(List.filled(9, 5m) + [30m]) == [5m, 6m, 7m]
+  expect paces_after(List.filled(9, 5m) + [2h]) == [5m, 5m, 5m]
+}
+
+test "the longest is capped once the breaks are left out" {
+  expect paces_after(List.filled(8, 5m) + [30m, 2h]) == [5m, 6m, 7m]
+}
+
+test "a time is a break only if it's over three times the middle one" {
+  expect paces_after(List.filled(9, 15m) + [45m]) == [15m, 18m, 21m]
+  expect paces_after(List.filled(9, 15m) + [45m + 1s]) == [15m, 15m, 15m]
+}
+
+test "breaks count if they lengthen most of the times" {
+  expect paces_after(List.filled(5, 5m) + List.filled(5, 1h)) == [5m, 5m, 5m]
+  expect paces_after(List.filled(4, 5m) + List.filled(6, 1h)) == [16m, 38m, 1h]
 }
 
 test "long services still count when most are short" {
