@@ -1,5 +1,6 @@
 // These tests run the real main on a simulated machine, whose clock and power they control.
 import random
+import system { Stdout }
 import tasks
 import time
 import extra/tui
@@ -203,7 +204,7 @@ test "however the disk delays it, a held key frees its counter just once" with s
     set_disk_fault(:ok)
     _ = tasks.sleep(5s)
     expect switch_off(board) == 0
-    expect read_file("days/{time.date(Clock.now())}.json")?.count("finish") == 1
+    expect finishes() == 1
   })
 }
 
@@ -426,5 +427,69 @@ test "a busy counter's move survives a power cut, and can then be undone" with s
     press(after, "uy", "That's undone")
     expect tiles(after) == unmoved_tiles
     expect switch_off(after) == 0
+  })
+}
+
+// Holds up the terminal's output, as flow control does.
+shared port Flow = FlowControl { pause_after, resume, take_turn }
+
+type FlowControl { writes_left: Size? = none }
+
+const flow_changed = tasks.Notify.new()
+
+fn FlowControl.pause_after(edit self, writes: Size) {
+  @writes_left = writes
+  flow_changed.wake_all()
+}
+
+fn FlowControl.resume(edit self) {
+  @writes_left = none
+  flow_changed.wake_all()
+}
+
+fn FlowControl.take_turn(edit self) -> Bool {
+  left = @writes_left else return true
+  @writes_left = max(left - 1, 0)
+  left > 0
+}
+
+type ControlledOutput {}
+
+ControlledOutput is Stdout {
+  forward write, flush
+
+  fn write_unbuffered(self, data: [u8], more_ms: Int) -> Stdout.write_unbuffered {
+    _ = flow_changed.wait_until(forever, () => Flow.take_turn())
+    Stdout.write_unbuffered(data, more_ms)
+  }
+}
+
+fn main_with_flow_control() -> u8 {
+  with Stdout = ControlledOutput {} { main.main() }
+}
+
+// How many times a counter has finished, by the saved day.
+fn finishes() -> Int? {
+  read_file("days/{time.date(Clock.now())}.json")?.count("finish")
+}
+
+test "while the screen is held up, a doubled key is refused" with scenarios, Flow = FlowControl {} {
+  gap = each(200ms, 1s, 3s)
+  scenarios.run(main_with_flow_control, autostart: false, () => {
+    board = switch_on("--save days")
+    press(board, "www", "Documents queue: 1")
+    _ = tasks.sleep(3s)
+    Flow.pause_after(0)
+    for pause in [gap, 3s] {
+      board.type_text("1")
+      _ = tasks.sleep(pause)
+    }
+
+    expect screen(board).contains("Documents queue: 1")
+    Flow.resume()
+    _ = tasks.sleep(3s)
+    expect screen(board).contains("Too quick.") and finishes() == 1
+    press(board, "1", "Counter 1 has finished.")
+    expect finishes() == 2 and switch_off(board) == 0
   })
 }
