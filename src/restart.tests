@@ -8,7 +8,9 @@ import server/scenarios {
   HostProcess, becomes_true, main_host, move_clock, power_loss, read_file, run_command,
   set_disk_fault, start_command, write_file,
 }
+import ./day { Day }
 import ./main
+import ./storage
 
 fn screen(board: HostProcess) -> Text {
   var pane = tui.Pane.new(80, 24, 0)
@@ -491,5 +493,80 @@ test "while the screen is held up, a doubled key is refused" with scenarios, Flo
     expect screen(board).contains("Too quick.") and finishes() == 1
     press(board, "1", "Counter 1 has finished.")
     expect finishes() == 2 and switch_off(board) == 0
+  })
+}
+
+// Each finish of the saved day, as its counter's key and the family's number.
+fn finished_calls() -> List<(Int, Int)> {
+  saved = main_host()
+      .run_function(() => storage.load("days", time.date(Clock.now())) catch _ { none })
+    else panic("the day was saved")
+
+  var day = Day.new(saved.setup), calls = List<(Int, Int)>()
+  for event in saved.events {
+    if event.action is :finish(id) and day.board.counters[id].call is some(call) {
+      calls.push((id + 1, call.ticket + 1))
+    }
+
+    day.apply(event.action, event.time) catch _ { panic("the day was loaded") }
+  }
+
+  calls
+}
+
+test "however the screen is held up, a key only finishes the call that was on it"
+    with scenarios, Flow = FlowControl {} {
+  seed = each(0..40)
+  scenarios.run(main_with_flow_control, autostart: false, () => {
+    var rng = random.new(seed), seen = List<(Int, Int)>()
+    board = switch_on("--save days --documents 1 --clerks 1 --officers 1")
+    board.resize(80, 14)  // The tiles then have plain digits.
+    press(board, "w".repeat(rng.between(1, 6)), "is issued")
+    for _ in 0..60 {
+      match rng.below(12) {
+        0..=2 => Flow.pause_after(rng.below(2))
+        3 => Flow.resume()
+        4 => set_disk_fault(if rng.chance(0.5) { :ok } else { :slow(300ms) }, optional: true)
+        5 => board.type_text("w".repeat(rng.between(1, 5)))
+        6 => board.type_text("m{rng.between(1, 4)}\r\x1b")
+        7 => move_clock(if rng.chance(0.3) { 2m } else { 0m })
+        else => {
+          key = rng.between(1, 3)
+          faces = screen(board).lines()[2].replace("│", " ").words().map(face => face.to_int())
+          if faces[key - 1] is some(number) { seen.push((key, number)) }
+          board.type_text("{key}")
+        }
+      }
+
+      _ = tasks.sleep(100ms * rng.between(1, 30))
+    }
+
+    Flow.resume()
+    set_disk_fault(:ok)
+    _ = tasks.sleep(1m)
+    expect switch_off(board) == 0
+    for call in finished_calls() { expect seen.has(call) }
+  })
+}
+
+test "however the screen is held up, a held key frees its counter just once"
+    with scenarios, Flow = FlowControl {} {
+  seed = each(0..12)
+  scenarios.run(main_with_flow_control, autostart: false, () => {
+    var rng = random.new(seed)
+    board = switch_on("--save days --documents 1")
+    press(board, "wwww", "Documents queue: 3")
+    _ = tasks.sleep(3s)
+    hold_down(board, "1", 1s)
+    for _ in 0..8 {
+      if rng.chance(0.5) { Flow.pause_after(rng.below(2)) } else { Flow.resume() }
+      set_disk_fault(if rng.chance(0.3) { :slow(500ms) } else { :ok }, optional: true)
+      board.type_text("w".repeat(rng.below(2)))
+      hold_down(board, "1", 1s * rng.between(1, 4))
+    }
+
+    Flow.resume()
+    _ = tasks.sleep(10s)
+    expect switch_off(board) == 0 and finishes() == 1
   })
 }
