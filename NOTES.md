@@ -18,6 +18,7 @@
 12. An undo never takes back my check-in, or my becoming an appointment. Once my booking has been checked in again for another number, I'm a walk-in for good.
 13. Within a day, a counter's step changes only because it was moved, or its move was undone.
 14. A counter that's been moved calls no new family for its old step, unless it's moved back or the move is undone.
+15. A counter's key that's typed while the screen is held up never finishes a call that hasn't been shown yet. README.md says which hold-ups can't be noticed.
 
 ## Other rules
 - Without a list of bookings, the door attendant decides who has an appointment. With or without one, seniority starts when a family gets its number.
@@ -39,7 +40,7 @@
 - Digits straight after `w`, or after `a` with no list, free counters, so `w12` typed for `h12` frees counters 1 and 2. `b` is the remedy.
 - Capital letters work as small ones do.
 - A key that does nothing may be a mistyped command, so the digits after it free no counter until Enter or Esc is pressed, or another question has been closed. The letters still work.
-- A counter's key is refused within two seconds of its call, and while the key is held down, whatever else is typed. Presses less than 0.7 s apart count as holding it, and time that's spent saving is left out of that gap. Both go by the wall clock, so a press can get through just as that's corrected.
+- A counter's key is refused within two seconds of its call's reaching the screen, and while the key is held down, whatever else is typed. Presses less than 0.7 s apart count as holding it. Time that's spent saving, or waiting for the terminal, is left out of both. They go by the wall clock, so a press can get through just as that's corrected.
 - So are digits that run on from the answer to `c`, or from the letter that moves a counter, less than 0.7 s apart, and those that are typed while a change takes that long to save.
 - An undo is refused if it would take a family from a counter that the undone action left alone. That can only happen once a newcomer or a recalled number has been called since.
 - A call that an undo makes or brings back is a new call: it's yellow, and its counter's key is refused for two seconds. Its length isn't known, so it's left out of the recent service times. While it lasts, the estimates date it as if the wrong key had never been pressed.

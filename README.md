@@ -29,6 +29,8 @@ Use a terminal of 80 by 24 or more. The digits grow with the screen, a new call 
 
 Capitals work too. Any other key, even Ctrl-Z, may be a mistyped command, so it pauses the counters' keys until Enter or Esc. If a question is open, it stays open.
 
+A counter's key is refused as "Too quick" until its call has been on the screen for two seconds. So if the terminal's output is held up, as by flow control, a key that's typed meanwhile can only finish a call that was already showing. The board notices a hold-up when the terminal stops taking its output. It can't notice one further on, where a buffer goes on taking it, as in ssh, tmux, a frozen terminal window or a serial driver with room to spare. A call then counts as shown once it's been sent.
+
 The estimates come from each step's last ten service times. Keys that are forgotten over lunch don't spoil them: a time that's over 30 minutes, and also over three times the middle one, counts as that middle one. Of two middle times, that's the shorter. A shorter break still counts, and so does one that lengthens most of the recent times.
 
 ## Bookings
@@ -95,7 +97,7 @@ That an undo takes no family from a counter that the action left alone is checke
 
 **The keys,** in src/keys.stet. The proof starts once the terminal's input has been turned into a key, and takes the clock on trust. It doesn't cover Ctrl-L, which never gets that far.
 
-- Only the key of its own counter moves a family on, by no more than one step, and only with no question open and not within two seconds of the call. The one exception is the `y` that undoes a `b` for that family.
+- Only the key of its own counter moves a family on, by no more than one step, and only with no question open, not within two seconds of the call, and not until the call is recorded as shown for two seconds. The one exception is the `y` that undoes a `b` for that family. That this record matches what the terminal has taken is only tested.
 - Time passing moves nobody on. After each tick of the clock, no number that was missed two minutes ago or more is still sitting out.
 - Any letter but `w` and `a` that's typed with no question open opens a question or pauses the counters' keys. After a question about a number or a reference, or a pause, no digit frees a counter until Enter or Esc is pressed, or another question has been closed.
 - Ctrl-C always opens the question about quitting, and changes nothing in the queue. It's tested, but not proved, that no key but that question's `y` takes the board off the screen.
@@ -111,7 +113,7 @@ None of the proofs rules out a panic. That the events left after an undo can all
 - That a service that ends after its counter was moved is timed as the family's own step, and that the tile, the ranges and the door's warning follow a move. The simulated offices below move no counters.
 - Reading the list, picking out each day's bookings, refusing a reference that isn't among them, and counting those to come. The built program is run with a year of 100 bookings a day.
 - That a booking that hasn't been checked in changes no call. The queue is never given the list, and boards with different lists are compared as the same random keys are typed into both.
-- The options and the screen, that each key does its job, and that capitals and special keys are recognized. So is the refusal of a counter's key that's held down, runs on from `c` or a move, or is delayed by a slow save.
+- The options and the screen, that each key does its job, and that capitals and special keys are recognized. So is the refusal of a counter's key that's held down, runs on from `c` or a move, or is delayed by a slow save or a screen that's held up.
 - That each change is saved in the right day's file before it's drawn, and the start of a new day. The tests include power cuts and a full disk.
 - That long breaks are left out of the service times.
 - The ranges and the door's warning, in simulated registries. In a busy room with no new arrivals, at least 80% of the ranges shown turn out right.

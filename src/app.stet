@@ -1,7 +1,7 @@
 // The state of the interface, and what the staff can do to it.
 import zone { Zone }
 import ./attendance
-import ./board { Action, Refusal }
+import ./board { Action, Call, Counter, Refusal }
 import ./booking { Booking, parse_reference }
 import ./day { Day, Event }
 import ./door { Advice }
@@ -19,6 +19,9 @@ const key_repeat_time = 700ms
 // The answer to the last key.
 pub type Notice = quiet | done(Text) | refused(Text)
 
+// A call that's on the screen.
+pub data ShownCall { call: Call, since: Moment }
+
 pub type App {
   pub readonly day: Day,
   // This day's part of the list, or none if there's no list.
@@ -32,6 +35,8 @@ pub type App {
   // Goes up with each change to the day.
   pub readonly revision: Size = 0,
   pub save_problem: Text? = none,
+  // What each counter's tile has. This is behind the day while the screen is held up.
+  pub readonly shown: List<ShownCall?>,
   last_presses: Map<CounterId, Moment> = Map(),
   // Digits that run on from this moment weren't typed to free a counter that's on the screen.
   stray_digits_at: Moment? = none,
@@ -54,6 +59,10 @@ pub fn App.new(
   var app = App {
     waits: forecast.waits(day, bookings else [], now),
     advice: door.advice(day, bookings else [], closing, now),
+    // An earlier run has shown these.
+    shown: day.board.counters.map(counter => {
+      counter.call.map(call => ShownCall { call, since: call.announced })
+    }),
     day,
     bookings,
     zone,
@@ -82,8 +91,22 @@ pub fn App.free_counter(edit self, counter: CounterId, now: Moment) {
 }
 
 fn App.has_just_called(self, counter: CounterId, now: Moment) -> Bool {
-  @day.board.counters.get(counter)?.call is some(call)
-    and is_within(min_service_time, call.announced, now)
+  call = @day.board.counters.get(counter)?.call else return false
+  since = @shown_since(counter, call) else return true
+  is_within(min_service_time, call.announced, now) or is_within(min_service_time, since, now)
+}
+
+// Returns none if the counter's tile doesn't have that call.
+fn App.shown_since(self, counter: CounterId, call: Call) -> Moment? {
+  some(some(shown)) = @shown.get(counter) else return none
+  if shown.call == call { shown.since } else { none }
+}
+
+// Call this when a frame with these counters has reached the screen.
+pub fn App.note_shown(edit self, counters: [Counter], now: Moment) {
+  @shown = List.filled_by(counters.size, id => {
+    counters[id].call.map(call => ShownCall { call, since: @shown_since(id, call) else now })
+  })
 }
 
 fn App.is_key_repeat(self, counter: CounterId, now: Moment) -> Bool {
@@ -100,10 +123,19 @@ fn is_within(limit: Duration, one: Moment, other: Moment) -> Bool {
   one - other < limit and other - one < limit
 }
 
-// Keys that pile up while the screen is frozen arrive late, so that time isn't a gap between them.
-pub fn App.note_freeze(edit self, length: Duration) {
-  for _, edit time in @last_presses { time += length }
-  if edit @stray_digits_at is some(time) { time += length }
+// Keys that pile up while the screen is frozen arrive late, so that time isn't a gap between them,
+// or between a call and its key.
+pub fn App.note_freeze(edit self, start: Moment, end: Moment) {
+  for _, edit time in @last_presses { time = after_freeze(time, start, end) }
+  if edit @stray_digits_at is some(time) { time = after_freeze(time, start, end) }
+  for edit tile in @shown {
+    if edit tile is some(shown) { shown.since = after_freeze(shown.since, start, end) }
+  }
+}
+
+// A save can come in the middle of a hold-up, so a time may be within the freeze already.
+fn after_freeze(time: Moment, start: Moment, end: Moment) -> Moment {
+  if time <= start { time + (end - start) } else { max(time, end) }
 }
 
 // A digit that was typed before a change could be drawn wasn't meant for the calls that it made.

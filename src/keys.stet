@@ -38,14 +38,17 @@ fn key_of(event: tui.Event) -> Key? {
   }
 }
 
-// The key of that family's own counter, with no question open and not within two seconds of its
-// call.
+// The key of that family's own counter, with no question open, once its call is on the screen, and
+// not within two seconds of the call or of its being shown.
 spec fn is_key_to_finish(app: App, key: Key, now: Moment, id: Int) -> Bool {
   app.prompt is none
     and key is :digit(digit)
     and app.day.board.counters.get(digit - 1)?.call is some(call)
     and call.ticket == id
     and (now - call.announced >= 2s or call.announced - now >= 2s)
+    and app.shown.get(digit - 1) is some(some(shown))
+    and shown.call == call
+    and (now - shown.since >= 2s or shown.since - now >= 2s)
 }
 
 spec fn is_key_to_undo_send_back(app: App, key: Key, id: Int) -> Bool {

@@ -13,6 +13,7 @@ import ./app { App }
 import ./booking { Booking }
 import ./booking_list { Entry }
 import ./day { Day, Setup, max_counters }
+import ./draws { DrawLog, Draws, LoggedScreen }
 import ./storage
 import ./ticket { Step }
 import ./view
@@ -93,9 +94,11 @@ fn run(options: Options, local: Zone) -> u8 {
 // Runs the view until the staff quit or it's interrupted. The last day is left in `state`.
 fn run_days(edit state: State, options: Options, list: List<Entry>?, local: Zone) -> ui.Ending {
   loop {
-    ending = ui.run(edit state, screen_options, (edit draft, edit provider) => {
-      with ui.View = edit provider { show(edit draft) }
-    })
+    ending = with Draws = DrawLog.new(), ScreenIo = LoggedScreen {} {
+      ui.run(edit state, screen_options, (edit draft, edit provider) => {
+        with ui.View = edit provider { show(edit draft) }
+      })
+    }
 
     if ending is :interrupted or not state.is_day_over { return ending }
     close_day(edit state)
@@ -185,11 +188,21 @@ fn show(edit state: State) {
   }
 
   revision = state.app.revision
+  note_draws(edit state.app)
   view.show(edit state.app, now)
   autosave(edit state)
+  note_draws(edit state.app)  // A frame that was held up may have got through during the save.
+  Draws.note_painted(state.app.day.board.counters)
   end = Clock.now()
-  state.app.note_freeze(end - now)
+  state.app.note_freeze(now, end)
   if state.app.revision != revision { state.app.note_change(now, end) }
+}
+
+fn note_draws(edit app: App) {
+  for draw in Draws.take_finished() {
+    app.note_freeze(draw.start, draw.end)
+    app.note_shown(draw.counters, draw.end)
+  }
 }
 
 // If a change of the clocks leaves a choice, this takes the later time.

@@ -35,7 +35,9 @@ fn Room.press(edit self, typed: Str) -> Text {
 }
 
 fn Room.render(edit self) -> tui.Frame {
-  @session.render((edit provider) => with ui.View = edit provider { show(edit @app, @now) })
+  frame = @session.render((edit provider) => with ui.View = edit provider { show(edit @app, @now) })
+  @app.note_shown(@app.day.board.counters, @now)
+  frame
 }
 
 fn Room.wait(edit self, time: Duration) -> Text {

@@ -9,14 +9,17 @@ import extra/tui
 
 // Plays the program's output on `screen`, which is a terminal emulator, until that shows `text`.
 fn wait_for(terminal: net.Conn, edit screen: tui.Pane, text: Str) {
+  // A long queue keeps turning its pages, so the output alone never runs dry.
+  deadline = Clock.monotonic() + 2m
   while not screen.frame(0).text().contains(text) {
+    if Clock.monotonic() > deadline { panic("it didn't show {text}: {screen.frame(0).text()}") }
     output = tasks.limit_waits(10s, () => terminal.next()) catch _ { none }
     _ = screen.push(output else panic("it didn't show {text}, but {screen.frame(0).text()}"))
   }
 }
 
-// Starts the board, types the keys, waits for it to show `expected`, and quits.
-fn run_board(keys: Str, expected: Str, has_list: Bool = false, quit: Str = "qy") {
+// Starts the board, has `work` use it once it's showing, and quits.
+fn with_board<E>(has_list: Bool, quit: Str, work: fn(net.Conn, edit tui.Pane) fails E) {
   program = Env.get("PROGRAM") else panic("PROGRAM isn't set")
   options = exec.Start {
     input: :terminal,
@@ -36,13 +39,35 @@ fn run_board(keys: Str, expected: Str, has_list: Bool = false, quit: Str = "qy")
   terminal = Exec.stream(child, :input) else panic("it has no terminal")
   var screen = tui.Pane.new(80, 24, 0)
   wait_for(terminal, edit screen, "NOW SERVING")
-  terminal.add(keys.bytes)
-  wait_for(terminal, edit screen, expected)
+  work(terminal, edit screen)
   terminal.add(quit.bytes)
 
   // Read to the end, since it can't end while the terminal's buffer is full.
   while tasks.limit_waits(10s, () => terminal.next()) is not none {}
   if not exec.wait_for_end(child) is :exited(0) { panic("it didn't end cleanly") }
+}
+
+// Starts the board, types the keys, waits for it to show `expected`, and quits.
+fn run_board(keys: Str, expected: Str, has_list: Bool = false, quit: Str = "qy") {
+  with_board(has_list, quit, (terminal, edit screen) => {
+    terminal.add(keys.bytes)
+    wait_for(terminal, edit screen, expected)
+  })
+}
+
+// Presses counter 2's key twice while the terminal's own flow control holds the output up.
+fn double_key_while_held_up(terminal: net.Conn, edit screen: tui.Pane) {
+  :ok(found) = Exec.modes(terminal) else panic("the terminal has no modes")
+  var modes = copy found
+  modes.set([:ixon], true)
+  _ = Exec.set_modes(terminal, modes)
+  (ctrl_s, ctrl_q) = ("\x13", "\x11")
+  for (key, pause) in [(ctrl_s, 200ms), ("2", 1s), ("2", 2500ms), (ctrl_q, 0s)] {
+    terminal.add(key.bytes)
+    _ = tasks.sleep(pause)
+  }
+
+  wait_for(terminal, edit screen, "Too quick")
 }
 
 // Writes a year of 100 bookings a day. It starts early enough to have today in any time zone.
@@ -68,6 +93,7 @@ fn main() {
   run_board("1b1\r", "Number 1 is sent back to Documents")
   run_board("uy", "That's undone")
   run_board("h1\x03", "Switch the board off?")
+  run_board("\x1a", "That key did nothing")  // Ctrl-Z
 
   write_list()
   check_ins = List.filled_by(100, reference => "a{reference}\r").join("")
@@ -77,4 +103,6 @@ fn main() {
   run_board("t4d", "Counter 4 is moved to Documents", has_list: true)
   run_board("t1s", "→ Signing", has_list: true)
   run_board("uyu", "Counter 4 is moved to Documents", has_list: true, quit: "\x03y")
+
+  with_board(has_list: false, quit: "qy", work: double_key_while_held_up)
 }
