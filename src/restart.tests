@@ -1,4 +1,5 @@
 // These tests run the real main on a simulated machine, whose clock and power they control.
+import io
 import random
 import system { Stdout }
 import tasks
@@ -470,10 +471,10 @@ fn main_with_flow_control() -> u8 {
   with Stdout = ControlledOutput {} { main.main() }
 }
 
+fn todays_file() -> Text { "days/{time.date(Clock.now())}.json" }
+
 // How many times a counter has finished, by the saved day.
-fn finishes() -> Int? {
-  read_file("days/{time.date(Clock.now())}.json")?.count("finish")
-}
+fn finishes() -> Int? { read_file(todays_file())?.count("finish") }
 
 test "while the screen is held up, a doubled key is refused" with scenarios, Flow = FlowControl {} {
   gap = each(200ms, 1s, 3s)
@@ -568,5 +569,58 @@ test "however the screen is held up, a held key frees its counter just once"
     Flow.resume()
     _ = tasks.sleep(10s)
     expect switch_off(board) == 0 and finishes() == 1
+  })
+}
+
+// Moves the save folder aside, and puts one in its place that has this for today.
+fn replace_folder(contents: Text?) {
+  main_host()
+    .run_function(
+      () => {
+        io.remove_tree("aside")
+        io.rename("days", "aside")
+        io.make_folders("days")
+      } catch e {
+        panic("the folder couldn't be replaced: {e}")
+      }
+    )
+
+  if contents is some(text) { write_file(todays_file(), text) }
+}
+
+test "of two boards on a replaced folder, the later to save says that it can't" with scenarios {
+  is_first_sooner = each(true, false)
+  scenarios.run(main.main, autostart: false, () => {
+    first = switch_on("--save days")
+    press(first, "www", "Number 3 is issued")
+    replace_folder(read_file(todays_file()))
+    second = switch_on("--save days")
+    (sooner, later) = if is_first_sooner { (first, second) } else { (second, first) }
+    press(sooner, "w", "Number 4 is issued")
+    saved = read_file(todays_file())
+    expect saved?.count("walk_in") == 4
+    press(later, "a", "Number 4 is issued")
+    expect screen(later).contains("NOT SAVED: another board")
+    _ = tasks.sleep(10s)
+    expect not sooner.terminal_output().contains("NOT SAVED") and switch_off(sooner) == 0
+    _ = tasks.sleep(10s)
+    press(later, "w", "Number 5 is issued")
+    expect screen(later).contains("NOT SAVED") and switch_off(later) == 1
+    expect read_file(todays_file()) == saved
+  })
+}
+
+test "a lone board goes on saving in a copy of its folder, or an empty one" with scenarios {
+  is_copy = each(true, false)
+  scenarios.run(main.main, autostart: false, () => {
+    before = switch_on("--save days")
+    press(before, "www", "Number 3 is issued")
+    replace_folder(if is_copy { read_file(todays_file()) } else { none })
+    _ = tasks.sleep(3s)
+    press(before, "w", "Number 4 is issued")
+    expect switch_off(before) == 0 and not before.terminal_output().contains("NOT SAVED")
+    after = switch_on("--save days")
+    press(after, "w", "Number 5 is issued")
+    expect switch_off(after) == 0
   })
 }
