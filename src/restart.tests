@@ -624,3 +624,41 @@ test "a lone board goes on saving in a copy of its folder, or an empty one" with
     expect switch_off(after) == 0
   })
 }
+
+// Today's file without its closing brackets, so that a later version starts with an earlier one.
+fn saved_so_far() -> Text { (read_file(todays_file()) else "").trim_suffix("]}") }
+
+test "whatever becomes of their folder, boards lose no family, and only one goes unwarned"
+    with scenarios {
+  seed = each(0..30)
+  scenarios.run(main.main, autostart: false, () => {
+    var rng = random.new(seed), boards: List<HostProcess> = [switch_on("--save days")]
+    var backups = List<Text?>()
+    for _ in 0..12 {
+      backups.push(read_file(todays_file()))
+      if boards.size < 3 and rng.chance(0.3) {
+        // It's an exact copy, an older one or an empty folder.
+        replace_folder(
+          backups[if rng.chance(0.5) { backups.size - 1 } else { rng.below(backups.size) }]
+        )
+        boards.push(switch_on("--save days"))
+      }
+
+      // Some of the boards are typed into, at the same moment.
+      before = saved_so_far()
+      for board in boards {
+        if rng.chance(0.5) {
+          board.type_text(if rng.chance(0.5) { "w" } else { "a" })
+        }
+      }
+
+      _ = tasks.sleep(4s)
+      expect saved_so_far().starts_with(before)
+      issued = saved_so_far().count("issue")
+      if issued == 0 { continue }
+      unwarned = boards.map(screen).filter(text => not text.contains("NOT SAVED"))
+      expect unwarned.all(text => text.contains("last number issued: {issued} "))
+      expect 1 <= unwarned.size and (unwarned.size == 1 or saved_so_far() == before)
+    }
+  })
+}
