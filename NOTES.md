@@ -19,6 +19,7 @@
 13. Within a day, a counter's step changes only because it was moved, or its move was undone.
 14. A counter that's been moved calls no new family for its old step, unless it's moved back or the move is undone.
 15. A counter's key that's typed while the screen is held up never finishes a call that hasn't been shown yet. README.md says which hold-ups can't be noticed.
+16. Two boards on one folder never give out the same number without a warning, or erase a family that the other has saved.
 
 ## Other rules
 - Without a list of bookings, the door attendant decides who has an appointment. With or without one, seniority starts when a family gets its number.
@@ -52,4 +53,5 @@
 - The day changes with the local date, and starts empty, at number 1, so held places end with it. A key that's pressed as it changes is dropped, since it was meant for the old board.
 - Whatever the options now say, a resumed day has its counters as they were left, and the overtaking limit that it began with. A new closing time applies at once.
 - If a save fails, the board carries on, shows NOT SAVED and keeps trying. If it still fails at quitting or at midnight, the program ends with an error.
-- The board won't start on a damaged file for today, or on a folder that another board is using. It never removes an old day's file.
+- A day's file that's been changed from outside, or can no longer be read, counts as a failed save, even if the board has nothing new to save.
+- The board won't start on a damaged file for today. It never removes an old day's file.

@@ -10,6 +10,8 @@ A waiting room display for a birth registry. It issues numbers and calls each fa
 
 By default there are two document checks, two clerks and one officer, a walk-in can be overtaken twice, and the office closes at 16:00 local time. Each day starts with the counters numbered in the order of the steps, up to nine. With `--save`, a restart carries on with the same day. Without it, the queue ends with the program.
 
+A second board won't start on a save folder that's in use. It can if that folder has been replaced meanwhile, so a board only writes over what it has read or written itself. Once the other has saved, it shows NOT SAVED, and why, with its next change or in about two seconds, and carries on as after any failed save. A lone board goes on saving in an exact copy of its folder, or in an empty one. An older copy looks like another board's work, so to have the board save again, move that day's file away.
+
 Use a terminal of 80 by 24 or more. The digits grow with the screen, a new call is yellow, and long queues turn their own pages.
 
 | Key | What it does |
@@ -102,7 +104,7 @@ That an undo takes no family from a counter that the action left alone is checke
 - Any letter but `w` and `a` that's typed with no question open opens a question or pauses the counters' keys. After a question about a number or a reference, or a pause, no digit frees a counter until Enter or Esc is pressed, or another question has been closed.
 - Ctrl-C always opens the question about quitting, and changes nothing in the queue. It's tested, but not proved, that no key but that question's `y` takes the board off the screen.
 
-**Saving,** in src/storage.stet. If loading reads the bytes that saving wrote, it gives exactly the same day: the queue, the counters, the service times and what can be undone. The proof stops at the disk. Opening a day that an older build saved, and keeping a second board out of the folder, are only tested.
+**Saving,** in src/storage.stet. If loading reads the bytes that saving wrote, it gives exactly the same day: the queue, the counters, the service times and what can be undone. A save only replaces a file that it found missing, or holding what this board had loaded or tried to save. The proof stops at the disk. Opening a day that an older build saved, keeping a second board out of the folder, two boards that save at the same moment, and the NOT SAVED warning are only tested.
 
 None of the proofs rules out a panic. That the events left after an undo can all be played again is checked at run time, and tested.
 

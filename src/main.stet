@@ -14,7 +14,7 @@ import ./booking { Booking }
 import ./booking_list { Entry }
 import ./day { Day, Setup, max_counters }
 import ./draws { DrawLog, Draws, LoggedScreen }
-import ./storage
+import ./storage { DayFile }
 import ./ticket { Step }
 import ./view
 
@@ -55,8 +55,8 @@ type Failure { message: LogLine }
 type State {
   app: App,
   date: Date,
-  folder: Path?,
-  saved_revision: Size = 0,
+  file: DayFile?,
+  saved_revision: Size? = 0,  // none if the file no longer has what was saved
   attempted_revision: Size = 0,
   save_failed_at: MonotonicTime? = none,
   is_day_over: Bool = false,
@@ -111,10 +111,10 @@ fn open_day(options: Options, list: List<Entry>?, local: Zone) -> State {
   date = local.to_local(now).date
   closing = moment_of(local, LocalTime { date, time: options.closes })
   setup = Setup { counters: options.counters(), max_overtakes: options.overtakes }
-  folder = options.save?.path()
-  day = load(folder, date) else Day.new(setup)
+  var file = options.save.map(folder => DayFile.new(folder.path(), date))
+  day = load(edit file, date) else Day.new(setup)
   bookings = list.map(entries => bookings_on(date, entries, local))
-  var state = State { app: App.new(day, bookings, local, closing, now), date, folder }
+  var state = State { app: App.new(day, bookings, local, closing, now), date, file }
   if state.app.day.setup != setup {
     state.app.refuse("Today keeps the counters and the overtaking limit that it began with.")
   }
@@ -151,16 +151,27 @@ fn lock(folder: Path) -> io.Lock {
   }
 }
 
-fn load(folder: Path?, date: Date) -> Day? {
-  storage.load(try folder, date) catch e {
+fn load(edit file: DayFile?, date: Date) -> Day? {
+  edit kept = try file
+  kept.load() catch e {
     fail Failure { message: "can't read {date}.json: {e.reason}" }
   }
 }
 
 fn save_changes(edit state: State) {
-  if state.folder is some(folder) and state.saved_revision != state.app.revision {
-    storage.save(folder, state.date, state.app.day)
+  if state.saved_revision != state.app.revision and edit state.file is some(file) {
+    file.save(state.app.day)
     state.saved_revision = state.app.revision
+  }
+}
+
+// With nothing to save, it still looks at the file, since another board may be giving out numbers.
+fn save_or_check(edit state: State) {
+  if state.saved_revision != state.app.revision { return save_changes(edit state) }
+  file = state.file else return
+  _ = file.read_own() catch e {
+    state.saved_revision = none
+    fail e
   }
 }
 
@@ -173,7 +184,7 @@ fn autosave(edit state: State) {
   if state.attempted_revision != state.app.revision or is_time_to_retry {
     state.attempted_revision = state.app.revision
     state.app.save_problem = none
-    save_changes(edit state) catch e {
+    save_or_check(edit state) catch e {
       state.app.save_problem = "{e}"
       state.save_failed_at = Clock.monotonic()
     }

@@ -499,10 +499,9 @@ test "while the screen is held up, a doubled key is refused" with scenarios, Flo
 
 // Each finish of the saved day, as its counter's key and the family's number.
 fn finished_calls() -> List<(Int, Int)> {
-  saved = main_host()
-      .run_function(() => storage.load("days", time.date(Clock.now())) catch _ { none })
-    else panic("the day was saved")
-
+  var file = storage.DayFile.new("days", time.date(Clock.now()))
+  loaded = main_host().run_function(() => file.load() catch _ { none })
+  saved = loaded else panic("the day was saved")
   var day = Day.new(saved.setup), calls = List<(Int, Int)>()
   for event in saved.events {
     if event.action is :finish(id) and day.board.counters[id].call is some(call) {
@@ -660,5 +659,60 @@ test "whatever becomes of their folder, boards lose no family, and only one goes
       expect unwarned.all(text => text.contains("last number issued: {issued} "))
       expect 1 <= unwarned.size and (unwarned.size == 1 or saved_so_far() == before)
     }
+  })
+}
+
+test "a lone board catches up if a number is issued before the copy is in place" with scenarios {
+  scenarios.run(main.main, autostart: false, () => {
+    board = switch_on("--save days")
+    press(board, "www", "Number 3 is issued")
+    contents = read_file(todays_file()) else panic("the day was saved")
+    main_host().run_function(() => io.rename("days", "aside") catch e { panic("{e}") })
+    press(board, "ww", "NOT SAVED")
+    _ = tasks.sleep(5s)
+    write_file(todays_file(), contents)
+    expect becomes_true(5s, () => not screen(board).contains("NOT SAVED"))
+    expect saved_so_far().count("issue") == 5 and switch_off(board) == 0
+  })
+}
+
+test "a save that failed partway isn't mistaken for another board's" with scenarios {
+  good_syncs = each(0..3)
+  scenarios.run(main.main, autostart: false, () => {
+    board = switch_on("--save days")
+    press(board, "w", "Number 1 is issued")
+    set_disk_fault(:error_after(good_syncs))
+    press(board, "ww", "NOT SAVED")
+    press(board, "w", "Number 4 is issued")
+    set_disk_fault(:ok)
+    expect becomes_true(5s, () => not screen(board).contains("NOT SAVED"))
+    power_loss()
+    press(switch_on("--save days"), "w", "Number 5 is issued")
+  })
+}
+
+test "a signal in the middle of a save loses nothing" with scenarios {
+  scenarios.run(main.main, autostart: false, () => {
+    board = switch_on("--save days")
+    press(board, "w", "Number 1 is issued")
+    set_disk_fault(:slow(500ms))
+    board.type_text("w")
+    _ = tasks.sleep(each(250ms, 750ms))
+    board.signal(:term)
+    expect board.wait_for_exit(5s) is not none and board.stderr().is_empty()
+    expect saved_so_far().count("issue") == 2
+  })
+}
+
+test "a board whose file was put back to an older one saves once that's moved away" with scenarios {
+  scenarios.run(main.main, autostart: false, () => {
+    board = switch_on("--save days")
+    press(board, "w", "Number 1 is issued")
+    older = read_file(todays_file())
+    press(board, "w", "Number 2 is issued")
+    replace_folder(older)
+    press(board, "", "NOT SAVED: another board or program has changed the day's file")
+    replace_folder(none)
+    expect switch_off(board) == 0 and saved_so_far().count("issue") == 2
   })
 }

@@ -8,6 +8,7 @@ test "a day is loaded just as it was saved, undos included" (seed: Int) {
   var rng = random.new(seed), now = Clock.now()
   var day = Day.new(random_setup(edit rng))
   date = time.date(now)
+  var file = DayFile.new("days", date)
   for _ in 0..10 {
     for _ in 0..20 {
       now += random_pause(edit rng)
@@ -19,13 +20,14 @@ test "a day is loaded just as it was saved, undos included" (seed: Int) {
     }
 
     _lock = lock("days")
-    save("days", date, day)
-    expect load("days", date) == day
+    file.save(day)
+    var reopened = DayFile.new("days", date)
+    expect reopened.load() == day
   }
 }
 
 test "a file that can't be read doesn't start the day again at number 1" {
-  date = time.date(Clock.now())
-  io.make_folders(file_for("days", date))
-  expect load("days", date) fails Unreadable { .. }
+  var file = DayFile.new("days", time.date(Clock.now()))
+  io.make_folders(file.path)
+  expect file.load() fails Unreadable { .. }
 }
