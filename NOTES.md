@@ -1,7 +1,7 @@
 # Notes
 
 ## Open questions
-- What becomes of the family at a counter that's moved? For now it stays, as it does when a counter closes, and the counter's key finishes the step that it was called for. To put it back in line instead, hold its place with `h`, and then press `r`.
+None.
 
 ## Rules that must always hold
 1. My number is never called to two counters at once.
@@ -31,13 +31,18 @@
 - Undoing the `x` after that second check-in can put the old number back at the counter that had called it, as a walk-in.
 - An early family becomes an appointment without a word in the status line, and stays one if the clock is then set back. While it sits out a missed call, it's marked "missed" in place of "early".
 - A family isn't overtaken while it's away, and it keeps the count that it had.
+- An appointment's call counts as an overtake even if it never answers, and so does each recall.
+- A recall replaces whatever the status line said.
 - A family that returns or is sent back doesn't displace one that has already been called.
 - A family that's sent back keeps its kind and its count of overtakes, and its missed calls are forgotten. Unless its place is held, it's in line at once, even if it had just missed a call.
 - A service that `b` breaks off isn't timed, and the times that were already recorded stay.
+- The family at a counter that's moved stays there. To put it back in line instead, hold its place with `h`, and then press `r`. Meanwhile the tile doesn't name that family's own step.
 - A service that a counter finishes after it was moved is timed, and estimated, as the step that the family was called for.
 - A moved counter can call the family that it has just finished with, for its next step. That's a new call.
 - Undoing a finish can bring a family back to a moved counter, for the old step that it was called for.
 - While a question is open, the digits answer it and free no counter. It stays open after a wrong number.
+- A command's letter that's typed in another's question is ignored without a word, unless it answers that question.
+- A `w` that's held down issues a number each time that it repeats.
 - Digits straight after `w`, or after `a` with no list, free counters, so `w12` typed for `h12` frees counters 1 and 2. `b` is the remedy.
 - Capital letters work as small ones do.
 - A key that does nothing may be a mistyped command, so the digits after it free no counter until Enter or Esc is pressed, or another question has been closed. The letters still work.
@@ -52,6 +57,6 @@
 - The ranges and the door's warning must stay at least as accurate as the tables in README.md require. Days with bookings have their own limits.
 - The day changes with the local date, and starts empty, at number 1, so held places end with it. A key that's pressed as it changes is dropped, since it was meant for the old board.
 - Whatever the options now say, a resumed day has its counters as they were left, and the overtaking limit that it began with. A new closing time applies at once.
-- If a save fails, the board carries on, shows NOT SAVED and keeps trying. If it still fails at quitting or at midnight, the program ends with an error.
+- If a save fails, the board carries on, shows NOT SAVED and keeps trying. If it still fails at quitting or at midnight, the program ends with an error. A save folder that's been removed isn't made again until the next start.
 - A day's file that's been changed from outside, or can no longer be read, counts as a failed save, even if the board has nothing new to save.
 - The board won't start on a damaged file for today. It never removes an old day's file.

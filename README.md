@@ -27,9 +27,10 @@ Use a terminal of 80 by 24 or more. The digits grow with the screen, a new call 
 | `t`, counter, then `d`, `c` or `s` | Moves a counter to documents, clerk or signing, until it's moved again or the day ends. It stays open or closed. If it has a family, it finishes that family's step first, and until then an open counter's tile shows the new step after an arrow, as in "→ Clerk". |
 | `u`, then `y` | Undoes the latest action, and can be repeated. It never takes back an issued number, a check-in or an early family's becoming an appointment, and never takes a family from a counter that had no part in that action. |
 | Esc | Cancels a question. |
+| Ctrl-L | Only redraws the screen. It doesn't pause the counters' keys. |
 | `q` or Ctrl-C, then `y` | Quits. Ctrl-C replaces any open question. A signal from outside stops the board without asking. |
 
-Capitals work too. Any other key, even Ctrl-Z, may be a mistyped command, so it pauses the counters' keys until Enter or Esc. If a question is open, it stays open.
+Capitals work too. Alt with a key counts as Esc and then that key, so Alt and a digit frees that counter, even in a question. Any other key, even Ctrl-Z, may be a mistyped command, so it pauses the counters' keys until Enter or Esc. If a question is open, it stays open.
 
 A counter's key is refused as "Too quick" until its call has been on the screen for two seconds. So if the terminal's output is held up, as by flow control, a key that's typed meanwhile can only finish a call that was already showing. The board notices a hold-up when the terminal stops taking its output. It can't notice one further on, where a buffer goes on taking it, as in ssh, tmux, a frozen terminal window or a serial driver with room to spare. A call then counts as shown once it's been sent.
 
@@ -49,7 +50,7 @@ Lines can be in any order, and each day uses its own. Blank lines, spaces around
 | From 15 minutes before to 10 after | An appointment. |
 | Later | A walk-in for its whole visit. |
 
-A reference is refused if it isn't booked today, or is checked in already. If the wrong one was typed, send that number home with `x`, and the booking can be checked in again. The old number is then a walk-in for good.
+A reference is refused if it isn't booked today, or is checked in already. If the wrong one was typed, send that number home with `x`, and the booking can be checked in again. The old number is then a walk-in for good. If that number is already registered, `b` and then `x` frees the reference.
 
 A line above the door's shows how many bookings are to come, the earliest of their times, and how many are no-shows. A booking that has never been checked in becomes a no-show once it would be late. The estimates suppose that each one to come arrives at its booked time, or now if that's past, but no counter is kept free for it.
 

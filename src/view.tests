@@ -916,3 +916,14 @@ test "a lunch with both counters' keys forgotten doesn't spoil the estimates" {
   screen = room.wait(3s)
   expect screen.contains("│ 21 {range} min │") and screen.contains(door)
 }
+
+test "Alt with a key is Esc and that key" {
+  var room = Room.busy()
+  expect room.press("h{escape}1").contains("Counter 1 has finished.")
+}
+
+test "b and then x frees a mistyped reference whose number is registered" {
+  var room = Room.booked([(417, 0s), (418, 0s)])
+  expect room.type_slowly("a418\r123x1\r").contains("That family's visit is over.")
+  expect room.type_slowly("{escape}b1\rx1\ra418\r").contains("Number 2 is issued (appointment).")
+}
