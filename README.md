@@ -32,7 +32,7 @@ Use a terminal of 80 by 24 or more. The digits grow with the screen, a new call 
 
 Capitals work too. Alt with a key counts as Esc and then that key, so Alt and a digit frees that counter, even in a question. Any other key, even Ctrl-Z, may be a mistyped command, so it pauses the counters' keys until Enter or Esc. If a question is open, it stays open.
 
-A counter's key is refused as "Too quick" until its call has been on the screen for two seconds. So if the terminal's output is held up, as by flow control, a key that's typed meanwhile can only finish a call that was already showing. The board notices a hold-up when the terminal stops taking its output. It can't notice one further on, where a buffer goes on taking it, as in ssh, tmux, a frozen terminal window or a serial driver with room to spare. A call then counts as shown once it's been sent.
+A counter's key is refused as "Too quick" until its call has been on the screen for two seconds. So if the terminal's output is held up, as by flow control, a key that's typed meanwhile can only finish a call that was already showing. The board notices a hold-up when the terminal stops taking its output. It can't notice one further on, where a buffer goes on taking it, as in ssh, tmux, a frozen terminal window or a serial driver with room to spare. A call then counts as shown once it's been sent. After a restart, the calls from before it count as shown too.
 
 The estimates come from each step's last ten service times. Keys that are forgotten over lunch don't spoil them: a time that's over 30 minutes, and also over three times the middle one, counts as that middle one. Of two middle times, that's the shorter. A shorter break still counts, and so does one that lengthens most of the recent times.
 
