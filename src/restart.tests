@@ -497,6 +497,59 @@ test "while the screen is held up, a doubled key is refused" with scenarios, Flo
   })
 }
 
+// Keys wait behind a frame that's held up, so it takes a timer to start a save meanwhile.
+test "a call that gets through during a slow save has its two seconds after that save"
+    with scenarios, Flow = FlowControl {} {
+  scenarios.run(main_with_flow_control, autostart: false, () => {
+    board = switch_on("--save days")
+    press(board, "wwwwm2\r", "Number 2 missed its call")
+    _ = tasks.sleep(117s)
+    Flow.pause_after(0)
+    board.type_text("1")
+    _ = tasks.sleep(1s)
+    set_disk_fault(:slow(3s))
+    _ = tasks.sleep(5s)
+    expect screen(board).contains("Number 2 missed its call")
+
+    // Number 4's call gets through while number 2's recall is being saved.
+    Flow.resume()
+    _ = tasks.sleep(2s)
+    expect screen(board).contains("Counter 1 has finished.")
+    press(board, "", "Missed numbers are back in line.")
+    set_disk_fault(:ok)
+
+    _ = tasks.sleep(1.5s)
+    press(board, "1", "Too quick.")
+    expect finishes() == 1
+    _ = tasks.sleep(1s)
+    press(board, "1", "Counter 1 has finished.")
+    expect finishes() == 2 and switch_off(board) == 0
+  })
+}
+
+// A retry changes nothing in the day, so it's only the call's two seconds that refuse this key.
+test "a key that waits behind a slow retry can't finish a call that got through meanwhile"
+    with scenarios, Flow = FlowControl {} {
+  scenarios.run(main_with_flow_control, autostart: false, () => {
+    board = switch_on("--save days")
+    press(board, "www", "Documents queue: 1")
+    _ = tasks.sleep(3s)
+    Flow.pause_after(0)
+    set_disk_fault(:full)
+    board.type_text("1")
+    _ = tasks.sleep(200ms)
+    set_disk_fault(:slow(4s))
+    _ = tasks.sleep(4s)
+    board.type_text("1")
+    expect screen(board).contains("Number 3 is issued")
+
+    Flow.resume()
+    press(board, "", "NOT SAVED")
+    expect becomes_true(10s, () => screen(board).contains("Too quick."))
+    expect finishes() == 1 and switch_off(board) == 0
+  })
+}
+
 // Each finish of the saved day, as its counter's key and the family's number.
 fn finished_calls() -> List<(Int, Int)> {
   var file = storage.DayFile.new("days", time.date(Clock.now()))
