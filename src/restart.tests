@@ -769,3 +769,32 @@ test "a board whose file was put back to an older one saves once that's moved aw
     expect switch_off(board) == 0 and saved_so_far().count("issue") == 2
   })
 }
+
+test "a new closing time applies at once, and the counters go on calling after it" with scenarios {
+  scenarios.run(main.main, autostart: false, () => {
+    set_clock(12h)
+    before = switch_on("--save days")
+    press(before, "ww", "Number 2 is issued")
+    expect switch_off(before) == 0
+    after = switch_on("--save days --closes 11:00")
+    expect screen(after).contains("closes at 11:00") and screen(after).contains("Door: CLOSED")
+    expect not screen(after).contains("Today keeps")
+    after.resize(80, 14)
+    _ = tasks.sleep(3s)
+    press(after, "1", "Counter 1 has finished.")
+    faces = screen(after).lines()[2].replace("│", " ").words().map(face => face.to_int())
+    expect faces == [none, 2, 1, none, none] and switch_off(after) == 0
+  })
+}
+
+test "a save folder that's been removed isn't made again" with scenarios {
+  scenarios.run(main.main, autostart: false, () => {
+    board = switch_on("--save days")
+    press(board, "www", "Number 3 is issued")
+    main_host().run_function(() => io.remove_tree("days") catch e { panic("{e}") })
+    press(board, "w", "Number 4 is issued")
+    _ = tasks.sleep(5s)
+    expect screen(board).contains("NOT SAVED") and switch_off(board) == 1
+    expect not main_host().run_function(() => io.exists("days") catch e { panic("{e}") })
+  })
+}

@@ -730,8 +730,8 @@ test "everything fits at 80 by 24, with any number of counters and a failed save
 }
 
 // A registry with the counters that the options give by default.
-fn Room.usual(max_overtakes: Size = 2) -> Room {
-  Room.with_counters([:documents, :documents, :clerk, :clerk, :signing], max_overtakes)
+fn Room.usual(max_overtakes: Size = 2, bookings: List<Booking>? = none) -> Room {
+  Room.with_counters([:documents, :documents, :clerk, :clerk, :signing], max_overtakes, bookings)
 }
 
 // What each counter's tile says below its number.
@@ -926,4 +926,57 @@ test "b and then x frees a mistyped reference whose number is registered" {
   var room = Room.booked([(417, 0s), (418, 0s)])
   expect room.type_slowly("a418\r123x1\r").contains("That family's visit is over.")
   expect room.type_slowly("{escape}b1\rx1\ra418\r").contains("Number 2 is issued (appointment).")
+}
+
+test "a busy counter that's closed and moved shows its last family, and then its new step" {
+  var room = Room.usual()
+  for typed in ["wwwc1", "t1c"] {
+    _ = room.press(typed)
+    expect room.captions()[0] == "Last family"
+  }
+
+  expect room.type_slowly("1").contains("closed") and room.captions()[0] == "Clerk"
+  expect room.numbers() == [none, 2, 1, none, none]
+  expect room.app.day.board.tickets[2].is_waiting_for(:documents)
+}
+
+test "a command's letter is ignored in another's question" {
+  var room = Room.usual()
+  screen = room.press("w".repeat(13) + "h1rw2\r")
+  expect screen.contains("Number 12's place is held.") and screen.contains("last number issued: 13")
+}
+
+test "digits straight after w free counters, and b puts that right" {
+  var room = Room.usual()
+  _ = room.press("ww")
+  _ = room.wait(3s)
+  _ = room.press("w12")
+  expect room.numbers() == [3, none, 1, 2, none]
+  _ = room.press("b1\rb2\r")
+  expect room.numbers() == [3, 1, none, none, none]
+  expect room.app.day.board.tickets[1].is_waiting_for(:documents)
+}
+
+test "an appointment's call counts as an overtake even if it never answers" {
+  var room = Room.with_counters([:documents, :clerk, :clerk, :signing], max_overtakes: 1)
+  _ = room.press("wwaa")
+  _ = room.type_slowly("1")
+  expect room.numbers()[0] == 3
+  _ = room.press("m3\r")
+  expect room.numbers()[0] == 2
+}
+
+test "an early family is marked as missed until its recall, which replaces the status line" {
+  var room = Room.usual(bookings: [Booking { reference: 7, time: opening + 1h }])
+  expect room.press("a7\rwwm1\r").contains("│ 1 missed")
+  _ = room.wait(115s)
+  expect room.press("w").contains("Number 4 is issued")
+  expect room.wait(8s).contains("Missed numbers are back in line.") and room.marks() == ["1 early"]
+}
+
+test "a finish after midnight is shown as tomorrow" {
+  var room = Room.with_counters([:documents, :documents, :clerk, :signing])
+  _ = room.wait(3h)
+  expect room.press("w".repeat(100))
+    .contains("APPOINTMENTS ONLY. A walk-in probably won't finish today (tomorrow).")
 }
