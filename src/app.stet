@@ -1,26 +1,18 @@
 // The state of the interface, and what the staff can do to it.
 import zone { Zone }
 import ./attendance
-import ./board { Action, Call, Counter, Refusal }
+import ./board { Action, Refusal }
 import ./booking { Booking, parse_reference }
 import ./day { Day, Event }
 import ./door { Advice }
 import ./forecast { Wait }
+import ./key_guard { KeyGuard }
 import ./prompt { Prompt, parse_number }
 import ./rules
 import ./ticket { CounterId, Kind, Step }
 
-// Nobody is served this quickly, so a counter's key that comes sooner is a slip.
-const min_service_time = 2s
-
-// A key that's held down repeats at least this often.
-const key_repeat_time = 700ms
-
 // The answer to the last key.
 pub type Notice = quiet | done(Text) | refused(Text)
-
-// A call that's on the screen.
-pub data ShownCall { call: Call, since: Moment }
 
 pub type App {
   pub readonly day: Day,
@@ -35,11 +27,7 @@ pub type App {
   // Goes up with each change to the day.
   pub readonly revision: Size = 0,
   pub save_problem: Text? = none,
-  // What each counter's tile has. This is behind the day while the screen is held up.
-  pub readonly shown: List<ShownCall?>,
-  last_presses: Map<CounterId, Moment> = Map(),
-  // Digits that run on from this moment weren't typed to free a counter that's on the screen.
-  stray_digits_at: Moment? = none,
+  pub key_guard: KeyGuard,
 }
   // A change that left the revision alone would never be saved.
   claim every method {
@@ -59,10 +47,7 @@ pub fn App.new(
   var app = App {
     waits: forecast.waits(day, bookings else [], now),
     advice: door.advice(day, bookings else [], closing, now),
-    // An earlier run has shown these.
-    shown: day.board.counters.map(counter => {
-      counter.call.map(call => ShownCall { call, since: call.announced })
-    }),
+    key_guard: KeyGuard.new(day.board.counters),
     day,
     bookings,
     zone,
@@ -75,72 +60,14 @@ pub fn App.new(
 
 pub fn App.issue(edit self, kind: Kind, now: Moment) { _ = @act(:issue(kind), now) }
 
-// A key that's pressed twice or held down would send the next family past its step unseen.
 pub fn App.free_counter(edit self, counter: CounterId, now: Moment) {
-  is_stray = @stray_digits_at is some(time) and is_within(key_repeat_time, time, now)
-  is_slip = is_stray or @has_just_called(counter, now) or @is_key_repeat(counter, now)
-  if is_stray { @stray_digits_at = now }
-  @last_presses[counter] = now
-  if is_slip {
+  if not @key_guard.admit(counter, @day.board.counters.get(counter)?.call, now) {
     return @refuse(
       "Too quick. If counter {counter + 1} has finished, wait a moment and press again."
     )
   }
 
   _ = @act(:finish(counter), now)
-}
-
-fn App.has_just_called(self, counter: CounterId, now: Moment) -> Bool {
-  call = @day.board.counters.get(counter)?.call else return false
-  since = @shown_since(counter, call) else return true
-  is_within(min_service_time, call.announced, now) or is_within(min_service_time, since, now)
-}
-
-// Returns none if the counter's tile doesn't have that call.
-fn App.shown_since(self, counter: CounterId, call: Call) -> Moment? {
-  some(some(shown)) = @shown.get(counter) else return none
-  if shown.call == call { shown.since } else { none }
-}
-
-// Call this when a frame with these counters has reached the screen.
-pub fn App.note_shown(edit self, counters: [Counter], now: Moment) {
-  @shown = List.filled_by(counters.size, id => {
-    counters[id].call.map(call => ShownCall { call, since: @shown_since(id, call) else now })
-  })
-}
-
-fn App.is_key_repeat(self, counter: CounterId, now: Moment) -> Bool {
-  @last_presses.get(counter) is some(time) and is_within(key_repeat_time, time, now)
-}
-
-// A key that stays down while a question is open mustn't seem new when the question closes.
-pub fn App.note_key_in_question(edit self, counter: CounterId, now: Moment) {
-  if @is_key_repeat(counter, now) { @last_presses[counter] = now }
-}
-
-// Either time may be the later, since the clock can be corrected between two keys.
-fn is_within(limit: Duration, one: Moment, other: Moment) -> Bool {
-  one - other < limit and other - one < limit
-}
-
-// Keys that pile up while the screen is frozen arrive late, so that time isn't a gap between them,
-// or between a call and its key.
-pub fn App.note_freeze(edit self, start: Moment, end: Moment) {
-  for _, edit time in @last_presses { time = after_freeze(time, start, end) }
-  if edit @stray_digits_at is some(time) { time = after_freeze(time, start, end) }
-  for edit tile in @shown {
-    if edit tile is some(shown) { shown.since = after_freeze(shown.since, start, end) }
-  }
-}
-
-// A save can come in the middle of a hold-up, so a time may be within the freeze already.
-fn after_freeze(time: Moment, start: Moment, end: Moment) -> Moment {
-  if time <= start { time + (end - start) } else { max(time, end) }
-}
-
-// A digit that was typed before a change could be drawn wasn't meant for the calls that it made.
-pub fn App.note_change(edit self, start: Moment, end: Moment) {
-  if end - start >= key_repeat_time { @stray_digits_at = end }
 }
 
 // Does whatever is due by now. Call it every second or so.
@@ -224,22 +151,18 @@ pub fn App.enter_reference(edit self, now: Moment) {
 
 pub fn App.open_or_close(edit self, counter: CounterId, now: Moment) {
   if @act(:open_or_close(counter), now) { @prompt = none }
-  @stray_digits_at = now
 }
 
-pub fn App.choose_counter_to_move(edit self, number: Int, now: Moment) {
+pub fn App.choose_counter_to_move(edit self, number: Int) {
   if not (1 <= number <= @day.board.counters.size) {
     return @refuse(Refusal.no_such_counter.message)
   }
 
-  counter = number - 1
-  @last_presses[counter] = now  // This key may still be down when the question closes.
-  @ask(:step_for(counter))
+  @ask(:step_for(number - 1))
 }
 
 pub fn App.move_counter(edit self, counter: CounterId, step: Step, now: Moment) {
   if @act(:move_counter(counter, step), now) { @prompt = none }
-  @stray_digits_at = now
 }
 
 pub fn App.ask_to_undo(edit self) {

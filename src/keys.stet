@@ -2,9 +2,8 @@
 import extra/term_ui as ui
 import extra/tui
 import ./app { App }
-import ./prompt { NumberCommand, step_key }
+import ./prompt { NumberCommand, parse_step }
 import ./rules
-import ./ticket { Step }
 
 pub type Digit = Int where 0 <= it <= 9
 
@@ -46,7 +45,7 @@ spec fn is_key_to_finish(app: App, key: Key, now: Moment, id: Int) -> Bool {
     and app.day.board.counters.get(digit - 1)?.call is some(call)
     and call.ticket == id
     and (now - call.announced >= 2s or call.announced - now >= 2s)
-    and app.shown.get(digit - 1) is some(some(shown))
+    and app.key_guard.shown.get(digit - 1) is some(some(shown))
     and shown.call == call
     and (now - shown.since >= 2s or shown.since - now >= 2s)
 }
@@ -101,9 +100,7 @@ pub fn press(edit app: App, key: Key, now: Moment) {
     app.prompt is some(:counter_to_move | :step_for(_)) and app.day == old app.day
   }
 
-  if app.prompt is not none and key is :digit(digit) and digit > 0 {
-    app.note_key_in_question(digit - 1, now)
-  }
+  if app.prompt is some(question) { app.key_guard.note_answer(question, key, now) }
 
   match (app.prompt, key) {
     (_, :ctrl_c) => app.ask(:quit)
@@ -116,11 +113,9 @@ pub fn press(edit app: App, key: Key, now: Moment) {
     (some(:number(_, _)), :enter) => app.enter_number(now)
     (some(:reference(_)), :enter) => app.enter_reference(now)
     (some(:counter_to_switch), :digit(digit)) if digit > 0 => app.open_or_close(digit - 1, now)
-    (some(:counter_to_move), :digit(digit)) => app.choose_counter_to_move(digit, now)
-    (some(:step_for(counter)), :letter(letter)) => {
-      chosen = Step.all.first_where(step => step_key(step) == letter) else return
-      app.move_counter(counter, chosen, now)
-    }
+    (some(:counter_to_move), :digit(digit)) => app.choose_counter_to_move(digit)
+    (some(:step_for(counter)), :letter(letter)) if parse_step(letter) is some(step) =>
+      app.move_counter(counter, step, now)
     (some(:undo(_)), :letter('y')) => app.undo(now)
     (some(:undo(_) | :quit), :letter('n')) => app.cancel()
     else => {}

@@ -191,6 +191,7 @@ fn autosave(edit state: State) {
   }
 }
 
+// One pass of the view. The library makes several for each key or timer, and draws the last.
 fn show(edit state: State) {
   now = Clock.now()
   if state.app.zone.to_local(now).date != state.date {
@@ -198,22 +199,21 @@ fn show(edit state: State) {
     return ui.quit()
   }
 
+  // A key is judged by what the room has seen, so the guard hears of that first.
+  state.app.key_guard.note_draws(Draws.take_finished())
   revision = state.app.revision
-  note_draws(edit state.app)
   view.show(edit state.app, now)
-  autosave(edit state)
-  note_draws(edit state.app)  // A frame that was held up may have got through during the save.
-  Draws.note_painted(state.app.day.board.counters)
-  end = Clock.now()
-  state.app.note_freeze(now, end)
-  if state.app.revision != revision { state.app.note_change(now, end) }
-}
 
-fn note_draws(edit app: App) {
-  for draw in Draws.take_finished() {
-    app.note_freeze(draw.start, draw.end)
-    app.note_shown(draw.counters, draw.end)
-  }
+  // Nothing is drawn until this pass ends, so a change is saved before the room sees it.
+  autosave(edit state)
+
+  // A frame that was held up may have got through during the save. The guard hears of it before it
+  // hears of this pass, or else the rest of the save would count toward its calls' two seconds.
+  state.app.key_guard.note_draws(Draws.take_finished())
+  state.app.key_guard.note_pass(now, Clock.now(), has_changed_day: state.app.revision != revision)
+
+  // This comes after the save, since a frame that's sent meanwhile is from an earlier pass.
+  Draws.note_painted(state.app.day.board.counters)
 }
 
 // If a change of the clocks leaves a choice, this takes the later time.

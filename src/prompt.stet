@@ -38,6 +38,8 @@ pub table step_key(step: Step) -> Char {
   :signing   => 's'
 }
 
+pub fn parse_step(letter: Char) -> Step? { Step.all.first_where(step => step_key(step) == letter) }
+
 // Returns none if this can't be anybody's number.
 pub fn parse_number(typed: Str) -> TicketId? {
   number = try typed.to_int()

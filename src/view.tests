@@ -4,6 +4,7 @@ import zone { Zone }
 import extra/tui
 import ./booking { Booking }
 import ./day { Day, Setup }
+import ./draws { Draw }
 import ./random_days { random_action, random_setup }
 import ./ticket { Step }
 
@@ -36,7 +37,7 @@ fn Room.press(edit self, typed: Str) -> Text {
 
 fn Room.render(edit self) -> tui.Frame {
   frame = @session.render((edit provider) => with ui.View = edit provider { show(edit @app, @now) })
-  @app.note_shown(@app.day.board.counters, @now)
+  @app.key_guard.note_draws([Draw { counters: @app.day.board.counters, start: @now, end: @now }])
   frame
 }
 
