@@ -26,7 +26,6 @@ pub type App {
   pub readonly prompt: Prompt? = none,
   // Goes up with each change to the day.
   pub readonly revision: Size = 0,
-  pub save_problem: Text? = none,
   pub key_guard: KeyGuard,
 }
   // A change that left the revision alone would never be saved.

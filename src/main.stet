@@ -14,6 +14,7 @@ import ./booking { Booking }
 import ./booking_list { Entry }
 import ./day { Day, Setup, max_counters }
 import ./draws { DrawLog, Draws, LoggedScreen }
+import ./saver { Saver }
 import ./storage { DayFile }
 import ./ticket { Step }
 import ./view
@@ -44,23 +45,13 @@ fn Options.counters(self) -> List<Step> {
 // How long the program has to finish after a signal such as SIGTERM.
 const time_to_stop = 5s
 
-// Frozen time isn't a gap between keys, so retries with no pause would keep the keys refused.
-const min_pause_before_retry = 1s
-
 // Esc and a quick second key are two keys here, and not Alt.
 const screen_options = ui.Options { uses_mouse: false, uses_alt: false }
 
 type Failure { message: LogLine }
 
-type State {
-  app: App,
-  date: Date,
-  file: DayFile?,
-  saved_revision: Size? = 0,  // none if the file no longer has what was saved
-  attempted_revision: Size = 0,
-  save_failed_at: MonotonicTime? = none,
-  is_day_over: Bool = false,
-}
+// `saver` is none without --save.
+type State { app: App, date: Date, saver: Saver?, is_day_over: Bool = false }
 
 pub fn main() -> u8 {
   options = cli.read<Options>("now-serving") catch e { return cli.report(e) }
@@ -114,7 +105,12 @@ fn open_day(options: Options, list: List<Entry>?, local: Zone) -> State {
   var file = options.save.map(folder => DayFile.new(folder.path(), date))
   day = load(edit file, date) else Day.new(setup)
   bookings = list.map(entries => bookings_on(date, entries, local))
-  var state = State { app: App.new(day, bookings, local, closing, now), date, file }
+  var state = State {
+    app: App.new(day, bookings, local, closing, now),
+    date,
+    saver: file.map(loaded => Saver.new(loaded)),
+  }
+
   if state.app.day.setup != setup {
     state.app.refuse("Today keeps the counters and the overtaking limit that it began with.")
   }
@@ -123,7 +119,8 @@ fn open_day(options: Options, list: List<Entry>?, local: Zone) -> State {
 }
 
 fn close_day(edit state: State) {
-  save_changes(edit state) catch e {
+  edit saver = state.saver else return
+  saver.finish(state.app.day, state.app.revision) catch e {
     fail Failure { message: "the last changes weren't saved: {e}" }
   }
 }
@@ -158,39 +155,6 @@ fn load(edit file: DayFile?, date: Date) -> Day? {
   }
 }
 
-fn save_changes(edit state: State) {
-  if state.saved_revision != state.app.revision and edit state.file is some(file) {
-    file.save(state.app.day)
-    state.saved_revision = state.app.revision
-  }
-}
-
-// With nothing to save, it still looks at the file, since another board may be giving out numbers.
-fn save_or_check(edit state: State) {
-  if state.saved_revision != state.app.revision { return save_changes(edit state) }
-  file = state.file else return
-  _ = file.read_own() catch e {
-    state.saved_revision = none
-    fail e
-  }
-}
-
-// A change is saved before it's drawn. Families can't wait for a full disk, so after a failure the
-// board carries on, says so and keeps trying.
-fn autosave(edit state: State) {
-  has_just_failed = state.save_failed_at is some(failed_at)
-    and Clock.monotonic() - failed_at < min_pause_before_retry
-  is_time_to_retry = ui.every("retry", 2s) and not has_just_failed
-  if state.attempted_revision != state.app.revision or is_time_to_retry {
-    state.attempted_revision = state.app.revision
-    state.app.save_problem = none
-    save_or_check(edit state) catch e {
-      state.app.save_problem = "{e}"
-      state.save_failed_at = Clock.monotonic()
-    }
-  }
-}
-
 // One pass of the view. The library makes several for each key or timer, and draws the last.
 fn show(edit state: State) {
   now = Clock.now()
@@ -202,10 +166,10 @@ fn show(edit state: State) {
   // A key is judged by what the room has seen, so the guard hears of that first.
   state.app.key_guard.note_draws(Draws.take_finished())
   revision = state.app.revision
-  view.show(edit state.app, now)
+  view.show(edit state.app, state.saver?.problem(), now)
 
   // Nothing is drawn until this pass ends, so a change is saved before the room sees it.
-  autosave(edit state)
+  if edit state.saver is some(saver) { saver.keep_up(state.app.day, state.app.revision) }
 
   // A frame that was held up may have got through during the save. The guard hears of it before it
   // hears of this pass, or else the rest of the save would count toward its calls' two seconds.

@@ -12,13 +12,13 @@ import ./ticket { Step }
 const alarm = Style { color: :red, bold: true }
 
 // This runs again after every key or timer, so the state only changes inside a handler.
-pub fn show(edit app: App, now: Moment) {
+pub fn show(edit app: App, save_problem: Text?, now: Moment) {
   keys.listen(edit app, now)
   if ui.every("tick", 1s) { app.tick(now) }
 
   ui.with_size((columns, rows) => {
     heading(app, now)
-    if app.save_problem is some(problem) { ui.label(" NOT SAVED: {problem}", style: alarm) }
+    if save_problem is some(problem) { ui.label(" NOT SAVED: {problem}", style: alarm) }
     counter_view.show(app.day.board, columns, rows, now)
     queue_view.show(app.day.board.tickets, app.waits)
     bookings_line(app, now)

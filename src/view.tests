@@ -11,7 +11,7 @@ import ./ticket { Step }
 const opening = Moment.epoch() + 9h
 const escape = "\x1b"
 
-type Room { app: App, session: ui.Session, now: Moment }
+type Room { app: App, session: ui.Session, now: Moment, save_problem: Text? = none }
 
 // A registry with one counter for each step.
 fn Room.new() -> Room { Room.with_counters(Step.all) }
@@ -36,7 +36,10 @@ fn Room.press(edit self, typed: Str) -> Text {
 }
 
 fn Room.render(edit self) -> tui.Frame {
-  frame = @session.render((edit provider) => with ui.View = edit provider { show(edit @app, @now) })
+  frame = @session.render((edit provider) => with ui.View = edit provider {
+    show(edit @app, @save_problem, @now)
+  })
+
   @app.key_guard.note_draws([Draw { counters: @app.day.board.counters, start: @now, end: @now }])
   frame
 }
@@ -711,7 +714,7 @@ test "everything fits at 80 by 24, with any number of counters and a failed save
   var room = Room.new(), day = Day.new(Setup { counters, max_overtakes: 2 })
   for _ in 0..120 { day.apply(:issue(:walk_in), opening) }
   room.app = App.new(day, bookings, Zone.new_utc(), opening + 7h, opening)
-  room.app.save_problem = "the disk is full"
+  room.save_problem = "the disk is full"
   screen = room.press("a299\r")
   for whole in [
     "NOW SERVING",
