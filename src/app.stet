@@ -7,12 +7,10 @@ import ./day { Day, Event }
 import ./door { Advice }
 import ./forecast { Wait }
 import ./key_guard { KeyGuard }
+import ./notice { Notice }
 import ./prompt { Prompt, parse_number }
 import ./rules
 import ./ticket { CounterId, Kind, Step }
-
-// The answer to the last key.
-pub type Notice = quiet | done(Text) | refused(Text)
 
 pub type App {
   pub readonly day: Day,
@@ -170,7 +168,7 @@ pub fn App.ask_to_undo(edit self) {
     return @refuse("There's nothing to undo. To cancel a number, press x.")
   }
 
-  @ask(:undo("{@clock(event.time)} {@describe(event)}"))
+  @ask(:undo("{@clock(event.time)} {notice.describe(event, @day.board, @zone)}"))
 }
 
 pub fn App.undo(edit self, now: Moment) {
@@ -184,9 +182,11 @@ pub fn App.undo(edit self, now: Moment) {
   @look_ahead(now)
 }
 
-pub fn App.clock(self, time: Moment) -> Text { @zone.format("%H:%M", time) }
+pub fn App.clock(self, time: Moment) -> Text { notice.clock(@zone, time) }
 
-pub fn App.refuse(edit self, reason: Str) { @notice = :refused(reason) }
+pub fn App.warn(edit self, warning: Str) { @notice = :warning(warning) }
+
+fn App.refuse(edit self, reason: Str) { @notice = :refused(reason) }
 
 // Returns false if the board refused.
 fn App.act(edit self, action: Action, now: Moment) -> Bool {
@@ -213,38 +213,7 @@ fn App.act(edit self, action: Action, now: Moment) -> Bool {
   }
 
   @revision += 1
-  @notice = :done(@describe(Event { time: now, action }))
+  @notice = :done(notice.describe(Event { time: now, action }, @day.board, @zone))
   @look_ahead(now)
   true
-}
-
-// Says what an event did, once it's on the board.
-fn App.describe(self, event: Event) -> Text {
-  board = @day.board
-  match event.action {
-    :issue(kind) => "Number {board.tickets.size} is issued ({kind.title})."
-    :check_in(booking) => {
-      number = board.tickets.size
-      "Number {number} is issued ({board.tickets[number - 1].kind.title}). "
-        + "It's {booking.timing(event.time).title} for its booking at {@clock(booking.time)}."
-    }
-    :promote => "Early families are now appointments."
-    :finish(counter) => "Counter {counter + 1} has finished."
-    :miss(id) if board.tickets[id].status is :held =>
-      "Number {id + 1} keeps missing its call, so its place is held."
-    :miss(id) => "Number {id + 1} missed its call, and will be called again."
-    :recall => "Missed numbers are back in line."
-    :hold(id) => "Number {id + 1}'s place is held."
-    :come_back(id) => "Number {id + 1} is back in its place."
-    :withdraw(id) => "Number {id + 1} has gone home."
-    :open_or_close(counter) if board.counters[counter].is_open => "Counter {counter + 1} is open."
-    :open_or_close(counter) => "Counter {counter + 1} will call nobody else."
-    :repeat_call(counter) => "Counter {counter + 1} is calling again."
-    :send_back(id) => "Number {id + 1} is sent back to {board.tickets[id].step.title}."
-    :move_counter(counter, step) => match board.counters[counter].call {
-      some(call) if call.step != step => "Counter {counter + 1} moves to {step.title} "
-        + "once number {call.ticket + 1} finishes {call.step.title}."
-      else => "Counter {counter + 1} is moved to {step.title}."
-    }
-  }
 }

@@ -112,7 +112,7 @@ fn open_day(options: Options, list: List<Entry>?, local: Zone) -> State {
   }
 
   if state.app.day.setup != setup {
-    state.app.refuse("Today keeps the counters and the overtaking limit that it began with.")
+    state.app.warn("Today keeps the counters and the overtaking limit that it began with.")
   }
 
   state

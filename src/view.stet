@@ -73,7 +73,7 @@ fn status_line(app: App) {
   match app.notice {
     :quiet => ui.label("")
     :done(text) => ui.label(" {text}")
-    :refused(text) => ui.label(" {text}", style: alarm)
+    :refused(text) | :warning(text) => ui.label(" {text}", style: alarm)
   }
 }
 
