@@ -1,6 +1,6 @@
 // The state of the interface, and what the staff can do to it.
 import zone { Zone }
-import ./attendance
+import ./attendance { Unavailable }
 import ./board { Action, Refusal }
 import ./booking { Booking, parse_reference }
 import ./day { Day, Event }
@@ -8,7 +8,7 @@ import ./door { Advice }
 import ./forecast { Wait }
 import ./key_guard { KeyGuard }
 import ./notice { Notice }
-import ./prompt { Prompt, parse_number }
+import ./prompt { Prompt, Wanted, parse_number }
 import ./rules
 import ./ticket { CounterId, Kind, Step }
 
@@ -106,44 +106,42 @@ pub fn App.cancel(edit self) {
 }
 
 pub fn App.type_digit(edit self, digit: Int) {
-  if edit @prompt is some(:number(_, typed) | :reference(typed)) { typed.add_int(digit) }
+  if edit @prompt is some(:digits(_, typed)) { typed.add_int(digit) }
 }
 
 pub fn App.erase_digit(edit self) {
-  if edit @prompt is some(:number(_, typed) | :reference(typed)) { _ = typed.pop() }
+  if edit @prompt is some(:digits(_, typed)) { _ = typed.pop() }
 }
 
 // After a refusal the question stays open. If it closed, the digits of a second try would free
 // counters.
-pub fn App.enter_number(edit self, now: Moment) {
-  some(:number(command, typed)) = @prompt else return
-  if typed.is_empty() { return }
-  parsed = parse_number(typed)
-  @prompt = :number(command, "")
-  id = parsed else return @refuse(Refusal.no_such_number.message)
-  if @act(command.action(id), now) { @prompt = none }
-}
-
-// This question stays open after a refusal too.
-pub fn App.enter_reference(edit self, now: Moment) {
+pub fn App.enter_digits(edit self, now: Moment) {
   claim rules.demotes_only_the_withdrawn(old @day.board.tickets, @day.board.tickets)
   claim rules.advances_nobody(old @day.board.tickets, @day.board.tickets)
   claim rules.new_calls_start_at(old @day.board.counters, @day.board.counters, now)
 
-  some(:reference(typed)) = @prompt else return
+  some(:digits(wanted, typed)) = copy @prompt else return
   if typed.is_empty() { return }
-  parsed = parse_reference(typed)
-  @prompt = :reference("")
-  reference = parsed else return @refuse("That reference isn't booked today. It's too long.")
-  bookings = @bookings else panic("only a board with a list asks for a reference")
-  booking = attendance.booking_to_check_in(bookings, @day.board.tickets, reference) catch reason {
-    return match reason {
-      :not_booked => @refuse("That reference isn't booked today.")
-      :checked_in(id) => @refuse("That booking is already checked in, as number {id + 1}.")
+  @prompt = :digits(wanted, "")
+  action = @action_for(wanted, typed) catch e {
+    return match e {
+      Refusal(refusal) => @refuse(refusal.message)
+      Unavailable(reason) => @refuse(notice.explain(reason))
     }
   }
 
-  if @act(:check_in(booking), now) { @prompt = none }
+  if @act(action, now) { @prompt = none }
+}
+
+fn App.action_for(self, wanted: Wanted, typed: Str) -> Action {
+  match wanted {
+    :number(command) => command.action(parse_number(typed) else fail Refusal.no_such_number)
+    :reference => {
+      reference = parse_reference(typed) else fail Unavailable.too_long
+      bookings = @bookings else panic("only a board with a list asks for a reference")
+      :check_in(attendance.booking_to_check_in(bookings, @day.board.tickets, reference))
+    }
+  }
 }
 
 pub fn App.open_or_close(edit self, counter: CounterId, now: Moment) {

@@ -16,7 +16,7 @@ pub fn absent(bookings: [Booking], tickets: [Ticket], now: Moment) -> Absent {
   }
 }
 
-pub type Unavailable = not_booked | checked_in(TicketId)
+pub type Unavailable = too_long | not_booked | checked_in(TicketId)
 
 // A reference stays used even if a restart has taken it off the list.
 pub fn booking_to_check_in(

@@ -91,8 +91,7 @@ pub fn press(edit app: App, key: Key, now: Moment) {
     app.prompt is not none
   }
 
-  claim if old app.prompt is some(:number(_, _) | :reference(_) | :stray_key)
-      and key is not :enter | :escape {
+  claim if old app.prompt is some(:digits(_, _) | :stray_key) and key is not :enter | :escape {
     app.prompt is not none
   }
 
@@ -108,10 +107,9 @@ pub fn press(edit app: App, key: Key, now: Moment) {
     (none, :digit(digit)) if digit > 0 => app.free_counter(digit - 1, now)
     (none | some(:stray_key), :letter(letter)) => start_command(edit app, letter, now)
     (none, _) => app.ask(:stray_key)
-    (some(:number(_, _) | :reference(_)), :digit(digit)) => app.type_digit(digit)
-    (some(:number(_, _) | :reference(_)), :backspace) => app.erase_digit()
-    (some(:number(_, _)), :enter) => app.enter_number(now)
-    (some(:reference(_)), :enter) => app.enter_reference(now)
+    (some(:digits(_, _)), :digit(digit)) => app.type_digit(digit)
+    (some(:digits(_, _)), :backspace) => app.erase_digit()
+    (some(:digits(_, _)), :enter) => app.enter_digits(now)
     (some(:counter_to_switch), :digit(digit)) if digit > 0 => app.open_or_close(digit - 1, now)
     (some(:counter_to_move), :digit(digit)) => app.choose_counter_to_move(digit)
     (some(:step_for(counter)), :letter(letter)) if parse_step(letter) is some(step) =>
@@ -125,14 +123,14 @@ pub fn press(edit app: App, key: Key, now: Moment) {
 fn start_command(edit app: App, letter: Char, now: Moment) {
   match letter {
     'w' => app.issue(:walk_in, now)
-    'a' if app.bookings is not none => app.ask(:reference(""))
+    'a' if app.bookings is not none => app.ask(:digits(:reference, ""))
     'a' => app.issue(:appointment, now)
     'c' => app.ask(:counter_to_switch)
     't' => app.ask(:counter_to_move)
     'u' => app.ask_to_undo()
     'q' => app.ask(:quit)
     else => match NumberCommand.all.first_where(command => command.key == letter) {
-      some(command) => app.ask(:number(command, ""))
+      some(command) => app.ask(:digits(:number(command), ""))
       none => app.ask(:stray_key)
     }
   }

@@ -1,5 +1,6 @@
 // What the status line says.
 import zone { Zone }
+import ./attendance { Unavailable }
 import ./board { Board }
 import ./day { Event }
 
@@ -32,6 +33,15 @@ pub fn describe(event: Event, board: Board, local: Zone) -> Text {
         + "once number {call.ticket + 1} finishes {call.step.title}."
       else => "Counter {counter + 1} is moved to {step.title}."
     }
+  }
+}
+
+// Says why a reference can't be checked in.
+pub fn explain(reason: Unavailable) -> Text {
+  match reason {
+    :too_long => "That reference isn't booked today. It's too long."
+    :not_booked => "That reference isn't booked today."
+    :checked_in(id) => "That booking is already checked in, as number {id + 1}."
   }
 }
 

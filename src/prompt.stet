@@ -3,8 +3,7 @@ import ./board { Action }
 import ./ticket { CounterId, Step, TicketId }
 
 pub type Prompt =
-  | number(NumberCommand, typed: Text)
-  | reference(typed: Text)
+  | digits(Wanted, typed: Text)
   | counter_to_switch
   | counter_to_move
   | step_for(CounterId)
@@ -12,6 +11,16 @@ pub type Prompt =
   | quit
   // A key that did nothing may have been meant for h, so the digits after it mustn't free counters.
   | stray_key
+
+// What the digits before Enter stand for.
+pub type Wanted = number(NumberCommand) | reference
+
+pub fn Wanted.question(self) -> Str {
+  match self {
+    :number(command) => command.question
+    :reference => "What's the booking's reference?"
+  }
+}
 
 // The commands that are followed by a family's number and Enter.
 pub table NumberCommand | key: Char | question: Str {

@@ -88,10 +88,8 @@ fn help_lines(app: App) {
         )
       })
     }
-    some(:number(command, typed)) =>
-      question("{command.question} {typed}_", "Enter confirms · Esc cancels")
-    some(:reference(typed)) =>
-      question("What's the booking's reference? {typed}_", "Enter confirms · Esc cancels")
+    some(:digits(wanted, typed)) =>
+      question("{wanted.question()} {typed}_", "Enter confirms · Esc cancels")
     some(:counter_to_switch) => question("Close or open which counter?", "Esc cancels")
     some(:counter_to_move) => question("Move which counter?", "Esc cancels")
     some(:step_for(counter)) => {
