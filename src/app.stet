@@ -87,7 +87,7 @@ fn App.promote_early_families(edit self, now: Moment) {
 
   if not @day.board.tickets.any(ticket => ticket.is_due_for_promotion(now)) { return }
   @day.apply(:promote, now) catch _ { panic("early families can always be promoted") }
-  @revision += 1
+  @after_change(none, now)
 }
 
 fn App.look_ahead(edit self, now: Moment) {
@@ -175,9 +175,7 @@ pub fn App.undo(edit self, now: Moment) {
     return @refuse("It's too late to undo that. Counter {e.counter + 1} would lose its family.")
   }
 
-  @revision += 1
-  @notice = :done("That's undone. Check which number each counter has.")
-  @look_ahead(now)
+  @after_change("That's undone. Check which number each counter has.", now)
 }
 
 pub fn App.clock(self, time: Moment) -> Text { notice.clock(@zone, time) }
@@ -210,8 +208,16 @@ fn App.act(edit self, action: Action, now: Moment) -> Bool {
     return false
   }
 
-  @revision += 1
-  @notice = :done(notice.describe(Event { time: now, action }, @day.board, @zone))
-  @look_ahead(now)
+  @after_change(notice.describe(Event { time: now, action }, @day.board, @zone), now)
   true
+}
+
+// Every change to the day ends here. `news` is none for a promotion, which the estimates have
+// foreseen, so they needn't be worked out again.
+fn App.after_change(edit self, news: Str?, now: Moment) {
+  @revision += 1
+  if news is some(text) {
+    @notice = :done(text)
+    @look_ahead(now)
+  }
 }
