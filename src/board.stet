@@ -64,7 +64,7 @@ pub fn Board.new(counters: [Step], max_overtakes: Size) -> Board {
 pub fn Board.apply(edit self, action: Action, now: Moment) {
   claim fails == not rules.is_allowed(old self, action)
   claim if fails { self == old self }
-  claim rules.keeps_setup(old self, self)
+  claim rules.keeps_limit_and_counter_count(old self, self)
   claim if succeeds { rules.keeps_numbers(old @tickets, action, @tickets, now) }
   claim rules.gives_no_early_priority(old @tickets, @tickets, now)
   claim if action is :promote and rules.has_no_call_to_make(old self) {
@@ -73,7 +73,10 @@ pub fn Board.apply(edit self, action: Action, now: Moment) {
 
   claim if succeeds { rules.moves_only_as_asked(old @tickets, action, @tickets) }
   claim if action is :recall { rules.has_no_overdue_recall(@tickets, now) }
-  claim if succeeds { rules.advances_only_the_finished(old self, action, @tickets) }
+  claim if succeeds {
+    rules.changes_steps_exactly_as_asked(old self, action, @tickets)
+  }
+
   claim if action is :send_back(id) { rules.leaves_others_alone(old self, id, self) }
   claim rules.calls_by_seniority(old @tickets, @tickets)
   claim rules.counts_overtakes(old @tickets, @tickets)
@@ -218,7 +221,7 @@ fn Board.send_away(edit self, id: TicketId, status: Status) {
 }
 
 fn Board.fill_counters(edit self, now: Moment) {
-  claim rules.keeps_setup(old self, self)
+  claim rules.keeps_limit_and_counter_count(old self, self)
   claim rules.only_calls(old @tickets, @tickets)
   claim rules.calls_by_seniority(old @tickets, @tickets)
   claim rules.counts_only_overtakes(old @tickets, @tickets)
@@ -231,7 +234,7 @@ fn Board.fill_counters(edit self, now: Moment) {
   claim if rules.has_no_call_to_make(old self) { self == old self }
 
   for counter in 0..@counters.size {
-    invariant rules.keeps_setup(old self, self)
+    invariant rules.keeps_limit_and_counter_count(old self, self)
     invariant rules.only_calls(old @tickets, @tickets)
     invariant rules.calls_by_seniority(old @tickets, @tickets)
     invariant rules.new_calls_are_below(old @tickets, @tickets, counter)

@@ -30,8 +30,8 @@ spec fn new_standing(action: Action, time: Moment) -> Standing? {
 }
 
 // A number's standing changes only if its booking is checked in again, or it's promoted.
-spec fn standing_after(was: Standing, action: Action, time: Moment) -> Standing {
-  check_in = was.check_in else return was
+spec fn standing_after(before: Standing, action: Action, time: Moment) -> Standing {
+  check_in = before.check_in else return before
   match action {
     :check_in(booking) if booking.reference == check_in.booking.reference => Standing {
       kind: :walk_in,
@@ -41,12 +41,12 @@ spec fn standing_after(was: Standing, action: Action, time: Moment) -> Standing 
       kind: :appointment,
       check_in,
     }
-    else => was
+    else => before
   }
 }
 
-pub spec fn standings_after(was: [Standing], action: Action, time: Moment) -> [Standing] {
-  kept = was.map(one => standing_after(one, action, time))
+pub spec fn standings_after(before: [Standing], action: Action, time: Moment) -> [Standing] {
+  kept = before.map(one => standing_after(one, action, time))
   if new_standing(action, time) is some(issued) { kept + [issued] } else { kept }
 }
 
@@ -75,12 +75,12 @@ pub spec fn no_late_family_has_priority(tickets: [Ticket]) -> Bool {
 
 // While it's too early for a booking, its number is an appointment only if it was one already,
 // which takes a clock that's been set back.
-pub spec fn gives_no_early_priority(was: [Ticket], now: [Ticket], time: Moment) -> Bool {
-  every id, ticket in now {
+pub spec fn gives_no_early_priority(before: [Ticket], after: [Ticket], time: Moment) -> Bool {
+  every id, ticket in after {
     if ticket.kind is :appointment
         and ticket.check_in is some(check_in)
         and is_early(check_in.booking, time) {
-      id < was.size and was[id].kind is :appointment
+      id < before.size and before[id].kind is :appointment
     }
   }
 }
@@ -102,20 +102,20 @@ pub spec fn takes_a_booking_in_use(tickets: [Ticket], action: Action) -> Bool {
 }
 
 // Only a family that has gone home can lose its booking, or its priority.
-pub spec fn demotes_only_the_withdrawn(was: [Ticket], now: [Ticket]) -> Bool {
-  every id, ticket in was {
+pub spec fn demotes_only_the_withdrawn(before: [Ticket], after: [Ticket]) -> Bool {
+  every id, ticket in before {
     if ticket.status is not :withdrawn {
-      id < now.size
-        and now[id].check_in == ticket.check_in
-        and (ticket.kind is :walk_in or now[id].kind is :appointment)
+      id < after.size
+        and after[id].check_in == ticket.check_in
+        and (ticket.kind is :walk_in or after[id].kind is :appointment)
     }
   }
 }
 
-pub spec fn changes_only_kinds(was: Board, now: Board) -> Bool {
-  now.counters == was.counters
-    and now.tickets.size == was.tickets.size
-    and every id, ticket in now.tickets {
-      ticket == Ticket { ..was.tickets[id], kind: ticket.kind }
+pub spec fn changes_only_kinds(before: Board, after: Board) -> Bool {
+  after.counters == before.counters
+    and after.tickets.size == before.tickets.size
+    and every id, ticket in after.tickets {
+      ticket == Ticket { ..before.tickets[id], kind: ticket.kind }
     }
 }

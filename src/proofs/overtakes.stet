@@ -1,71 +1,73 @@
 // Why the counts of overtakes stay exact as the counters call, one after another.
 part of rules
 
-pub spec fn new_calls_are_below(was: [Ticket], now: [Ticket], counter: Int) -> Bool {
-  every id, ticket in now {
-    if is_newly_called(was, now, id) and ticket.status is :called(at) { at < counter }
+pub spec fn new_calls_are_below(before: [Ticket], after: [Ticket], counter: Int) -> Bool {
+  every id, ticket in after {
+    if is_newly_called(before, after, id) and ticket.status is :called(at) { at < counter }
   }
 }
 
 // Just `next` is called, and it overtakes each senior family in its line.
-pub spec fn is_one_call(was: [Ticket], now: [Ticket], next: Int, counter: Int) -> Bool {
-  now.size == was.size
-    and 0 <= next < was.size
-    and was[next].status is :waiting
-    and now[next].status is :called(at)
+pub spec fn is_one_call(before: [Ticket], after: [Ticket], next: Int, counter: Int) -> Bool {
+  after.size == before.size
+    and 0 <= next < before.size
+    and before[next].status is :waiting
+    and after[next].status is :called(at)
     and at == counter
-    and every id, ticket in was {
-      is_ahead = id < next and ticket.status is :waiting and ticket.step == was[next].step
-      now[id].step == ticket.step
-        and now[id].kind == ticket.kind
-        and (id == next or now[id].status == ticket.status)
-        and now[id].overtaken == ticket.overtaken + (if is_ahead { 1 } else { 0 })
-        and (not is_ahead or (ticket.kind is :walk_in and was[next].kind is :appointment))
+    and every id, ticket in before {
+      is_ahead = id < next and ticket.status is :waiting and ticket.step == before[next].step
+      after[id].step == ticket.step
+        and after[id].kind == ticket.kind
+        and (id == next or after[id].status == ticket.status)
+        and after[id].overtaken == ticket.overtaken + (if is_ahead { 1 } else { 0 })
+        and (not is_ahead or (ticket.kind is :walk_in and before[next].kind is :appointment))
     }
 }
 
 pub proof fn one_call_keeps_counts(
-  was: [Ticket],
+  before: [Ticket],
   middle: [Ticket],
-  now: [Ticket],
+  after: [Ticket],
   next: Int,
   counter: Int,
 ) {
-  require only_calls(was, middle), new_calls_are_below(was, middle, counter)
-  require counts_only_overtakes(was, middle), is_one_call(middle, now, next, counter)
-  claim counts_only_overtakes(was, now)
+  require only_calls(before, middle), new_calls_are_below(before, middle, counter)
+  require counts_only_overtakes(before, middle), is_one_call(middle, after, next, counter)
+  claim counts_only_overtakes(before, after)
 
-  prove every senior in 0..now.size {
-    range_list(0, now.size).count(junior => is_overtaken(was, now, senior, junior))
-      == range_list(0, now.size).count(junior => is_overtaken(was, middle, senior, junior))
-        + now[senior].overtaken
+  prove every senior in 0..after.size {
+    range_list(0, after.size).count(junior => is_overtaken(before, after, senior, junior))
+      == range_list(0, after.size).count(junior => is_overtaken(before, middle, senior, junior))
+        + after[senior].overtaken
         - middle[senior].overtaken
   } by {
-    one_call_adds_one(was, middle, now, next, counter, senior, now.size)
+    one_call_adds_one(before, middle, after, next, counter, senior, after.size)
   }
 }
 
 proof fn one_call_adds_one(
-  was: [Ticket],
+  before: [Ticket],
   middle: [Ticket],
-  now: [Ticket],
+  after: [Ticket],
   next: Int,
   counter: Int,
   senior: Int,
   end: Int,
 ) {
-  require only_calls(was, middle), new_calls_are_below(was, middle, counter)
-  require is_one_call(middle, now, next, counter), 0 <= senior < now.size, 0 <= end <= now.size
-  claim range_list(0, end).count(junior => is_overtaken(was, now, senior, junior))
-    == range_list(0, end).count(junior => is_overtaken(was, middle, senior, junior))
-      + (if next < end { now[senior].overtaken - middle[senior].overtaken } else { 0 })
+  require only_calls(before, middle), new_calls_are_below(before, middle, counter)
+  require is_one_call(middle, after, next, counter),
+    0 <= senior < after.size,
+    0 <= end <= after.size
+  claim range_list(0, end).count(junior => is_overtaken(before, after, senior, junior))
+    == range_list(0, end).count(junior => is_overtaken(before, middle, senior, junior))
+      + (if next < end { after[senior].overtaken - middle[senior].overtaken } else { 0 })
 
   if end > 0 {
-    one_call_adds_one(was, middle, now, next, counter, senior, end - 1)
+    one_call_adds_one(before, middle, after, next, counter, senior, end - 1)
   }
 }
 
-pub proof fn every_pass_is_counted(was: [Ticket], now: [Ticket]) {
-  require calls_by_seniority(was, now), counts_only_overtakes(was, now)
-  claim counts_overtakes(was, now)
+pub proof fn every_pass_is_counted(before: [Ticket], after: [Ticket]) {
+  require calls_by_seniority(before, after), counts_only_overtakes(before, after)
+  claim counts_overtakes(before, after)
 }

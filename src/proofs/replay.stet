@@ -38,19 +38,19 @@ proof fn only_a_send_back_takes_progress(setup: Setup, events: [Event], id: Int)
   }
 }
 
-proof fn leaving_out_advances_only_the_sent_back(was: Day, at: Int, now: Day) {
-  require rules.is_event_to_undo(was.events, at)
-  require now.setup == was.setup, now.events == was.events[..at] + was.events[at + 1..]
-  claim rules.advances_only_the_sent_back(was.events, was.board.tickets, now.board.tickets)
+proof fn leaving_out_advances_only_the_sent_back(before: Day, at: Int, after: Day) {
+  require rules.is_event_to_undo(before.events, at)
+  require after.setup == before.setup, after.events == before.events[..at] + before.events[at + 1..]
+  claim rules.advances_only_the_sent_back(before.events, before.board.tickets, after.board.tickets)
 
-  prove every id in 0..now.board.tickets.size {
-    before = rules.progress(was.board.tickets, id)
-    after = rules.progress(now.board.tickets, id)
-    after <= before or (after == before + 1 and rules.is_send_back_to_undo(was.events, id))
+  prove every id in 0..after.board.tickets.size {
+    earlier = rules.progress(before.board.tickets, id)
+    later = rules.progress(after.board.tickets, id)
+    later <= earlier or (later == earlier + 1 and rules.is_send_back_to_undo(before.events, id))
   } by {
-    only_a_send_back_takes_progress(was.setup, was.events[..at + 1], id)
-    other_events_keep_progress(was.setup, was.events, at + 1, id)
-    other_events_keep_progress(was.setup, now.events, at, id)
+    only_a_send_back_takes_progress(before.setup, before.events[..at + 1], id)
+    other_events_keep_progress(before.setup, before.events, at + 1, id)
+    other_events_keep_progress(before.setup, after.events, at, id)
   }
 }
 
@@ -97,16 +97,16 @@ proof fn other_events_keep_step(setup: Setup, events: [Event], count: Int, id: I
   }
 }
 
-proof fn leaving_out_moves_only_its_counter(was: Day, at: Int, now: Day) {
-  require rules.is_event_to_undo(was.events, at)
-  require now.setup == was.setup, now.events == was.events[..at] + was.events[at + 1..]
+proof fn leaving_out_moves_only_its_counter(before: Day, at: Int, after: Day) {
+  require rules.is_event_to_undo(before.events, at)
+  require after.setup == before.setup, after.events == before.events[..at] + before.events[at + 1..]
   claim every id: Int {
-    rules.step_of(now.board, id) == rules.step_of(was.board, id)
-      or rules.is_move_to_undo(was.events, id)
+    rules.step_of(after.board, id) == rules.step_of(before.board, id)
+      or rules.is_move_to_undo(before.events, id)
   } by {
-    other_events_keep_step(was.setup, now.events, at, id)
-    if not rules.is_move_of(was.events[at].action, id) {
-      other_events_keep_step(was.setup, was.events, at, id)
+    other_events_keep_step(before.setup, after.events, at, id)
+    if not rules.is_move_of(before.events[at].action, id) {
+      other_events_keep_step(before.setup, before.events, at, id)
     }
   }
 }
