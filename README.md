@@ -74,7 +74,7 @@ These rules are about one board's record of one day. That the screen shows that 
 - No number is dropped or given out twice, and a family only leaves the line by being called or by an action that names it.
 - A number can always be issued, a busy counter can always finish, and a family that's away can always return. One that has finished a step can always be sent back, unless it has gone home. A refused action changes nothing.
 
-**Bookings.** The claims are in src/board.stet, src/app.stet and src/keys.stet, and their terms are in src/booking_rules.stet. They take the booked time and the clock on trust. Finding a reference's time in the list is only tested.
+**Bookings.** The claims are in src/board.stet, src/app.stet and src/keys.stet, and their terms are in src/rules/bookings.stet. They take the booked time and the clock on trust. Finding a reference's time in the list is only tested.
 
 - A check-in issues an appointment just when it's on time.
 - A booking never has two numbers at once. It never makes one an appointment more than 15 minutes before its time, or if that number checked in late.
