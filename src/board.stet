@@ -44,10 +44,15 @@ pub type Board {
   pub readonly max_overtakes: Size,
   pub readonly tickets: List<Ticket> = [],
 }
+  // A number is never at two counters at once, and is only called for its next step.
   claim rules.no_number_is_at_two_counters(@counters)
   claim rules.calls_match_tickets(@counters, @tickets)
   claim rules.called_tickets_are_shown(@counters, @tickets)
+
+  // A walk-in is overtaken only the set number of times. `apply` keeps that count honest.
   claim every ticket in @tickets { ticket.overtaken <= @max_overtakes }
+
+  // A booking gives priority to one number at most, and not to one that checked in late.
   claim rules.no_booking_has_two_numbers(@tickets)
   claim rules.no_late_family_has_priority(@tickets)
 
@@ -62,26 +67,39 @@ pub fn Board.new(counters: [Step], max_overtakes: Size) -> Board {
 
 // Does what the staff asked for, and then calls families to the counters that are free.
 pub fn Board.apply(edit self, action: Action, now: Moment) {
+  // An action is refused just when it makes no sense, and then it changes nothing.
   claim fails == not rules.is_allowed(old self, action)
   claim if fails { self == old self }
-  claim rules.keeps_limit_and_counter_count(old self, self)
-  claim if succeeds { rules.keeps_numbers(old @tickets, action, @tickets, now) }
-  claim rules.gives_no_early_priority(old @tickets, @tickets, now)
-  claim if action is :promote and rules.has_no_call_to_make(old self) {
-    rules.changes_only_kinds(old self, self)
-  }
 
+  // No number is lost or given out twice, so a family that returns has its old seniority. It only
+  // leaves the line by being called or named, and a missed number is back after two minutes.
+  claim if succeeds { rules.keeps_numbers(old @tickets, action, @tickets, now) }
   claim if succeeds { rules.moves_only_as_asked(old @tickets, action, @tickets) }
   claim if action is :recall { rules.has_no_overdue_recall(@tickets, now) }
+
+  // Nobody is sent past an unfinished step, and sending one family back costs the others nothing.
   claim if succeeds {
     rules.changes_steps_exactly_as_asked(old self, action, @tickets)
   }
 
   claim if action is :send_back(id) { rules.leaves_others_alone(old self, id, self) }
+
+  // Only an appointment overtakes, and only a walk-in. Each overtake is counted against a limit
+  // that stays the same all day, and until that's reached, appointments do go first.
   claim rules.calls_by_seniority(old @tickets, @tickets)
   claim rules.counts_overtakes(old @tickets, @tickets)
   claim rules.counts_only_overtakes(old @tickets, @tickets)
+  claim rules.keeps_limit_and_counter_count(old self, self)
   claim rules.appointments_go_first(old @tickets, @tickets, @max_overtakes)
+
+  // An early family has no priority until its time, and its promotion changes nothing else.
+  claim rules.gives_no_early_priority(old @tickets, @tickets, now)
+  claim if action is :promote and rules.has_no_call_to_make(old self) {
+    rules.changes_only_kinds(old self, self)
+  }
+
+  // A counter opens, closes or moves just when it's asked to. It only calls a new family while it's
+  // open, and for its own step.
   claim if succeeds {
     rules.opens_and_closes_only_as_asked(old @counters, action, @counters)
   }
@@ -92,11 +110,14 @@ pub fn Board.apply(edit self, action: Action, now: Moment) {
 
   claim rules.closed_counters_call_nobody(old @counters, @counters)
   claim rules.counters_call_for_their_own_steps(old @counters, @counters)
+
+  // A new or repeated call dates from now, so that its counter's key can't finish it straight away.
   claim rules.new_calls_start_at(old @counters, @counters, now)
   claim if action is :repeat_call(id) and @counters.get(id)?.call is some(call) {
     call.announced == now
   }
 
+  // Nobody is left waiting while an open counter for their step is free.
   claim if succeeds { rules.has_no_call_to_make(self) }
 
   @record(action, now)
@@ -220,6 +241,7 @@ fn Board.send_away(edit self, id: TicketId, status: Status) {
   @tickets[id].status = status
 }
 
+// These claims are the part of `apply`'s that the calls are responsible for.
 fn Board.fill_counters(edit self, now: Moment) {
   claim rules.keeps_limit_and_counter_count(old self, self)
   claim rules.only_calls(old @tickets, @tickets)
