@@ -6,15 +6,14 @@ import ./booking { Booking }
 import ./day { Day, Event, Setup }
 import ./door { Advice }
 import ./forecast { Wait }
+import ./tests/helpers/days { opening, usual_counters }
+import ./tests/helpers/random_days { random_service }
 import ./ticket { Kind, Step, Ticket, TicketId }
 
-const opening = Moment.epoch() + 9h
 const closing = opening + 7h
 
 // `minutes` has each step's mean service, and `gap` is the mean time between arrivals.
 data Office { counters: List<Step>, minutes: [Int; 3], gap: Duration }
-
-const usual_counters: List<Step> = [:documents, :documents, :clerk, :clerk, :signing]
 
 // One keeps up, one falls behind, one is held up at its first step, and one is large.
 const offices = [
@@ -123,10 +122,9 @@ fn Registry.judge_ranges(edit self, called: TicketId, now: Moment) {
   @shown.retain(shown => shown.ticket != called)
 }
 
-// Most services are near the step's mean, and a few take much longer.
+// Of 100 calls, 3 are missed, and 5 are broken off to fetch a paper.
 fn Registry.plan_service(edit self, counter: Size, step: Step, ticket: TicketId, now: Moment) {
-  percent = if @rng.chance(0.1) { @rng.between(130, 250) } else { @rng.between(50, 130) }
-  length = 1m * @office.minutes[Int(step)] * percent / 100
+  length = random_service(edit @rng, 1m * @office.minutes[Int(step)])
   match @rng.below(100) {
     0..=2 => {
       @plan(now + 30s, :miss(ticket))
@@ -150,17 +148,27 @@ fn percent_of<T>(items: [T], matches: fn(T) -> Bool) -> Int {
 
 fn Judged.is_right(self) -> Bool { 1m * @wait.min_minutes <= @waited <= 1m * @wait.max_minutes }
 
-// The spec gives no figures. These limits are a little looser than the worst office's results.
-test "over whole days, most calls come within the range that was shown" {
-  set_time_limit(120s)
-  judged = ten_days(each(offices)).flat_map(registry => registry.judged)
-  expect percent_of(judged, call => call.is_right()) >= 60
-  expect percent_of(judged, call => call.waited < 1m * call.wait.min_minutes) < 15
-  expect percent_of(judged, call => call.waited > 1m * call.wait.max_minutes + 10m) < 12
+data RangeScore {
+  percent_right: Int,
+  percent_called_early: Int,
+  percent_badly_overrun: Int,
+  // Ranges that said nothing would always be right, so their widths are set beside the waits.
+  total_width_seconds: Int,
+  total_wait_seconds: Int,
+}
 
-  // Ranges that said nothing would always be right.
-  expect 60 * judged.sum(call => call.wait.max_minutes - call.wait.min_minutes)
-    < judged.sum(call => call.waited.seconds())
+fn score_ranges(days: [Registry]) -> RangeScore {
+  judged = days.flat_map(registry => registry.judged)
+  RangeScore {
+    percent_right: percent_of(judged, call => call.is_right()),
+    percent_called_early: percent_of(judged, call => call.waited < 1m * call.wait.min_minutes),
+    percent_badly_overrun: percent_of(
+      judged,
+      call => call.waited > 1m * call.wait.max_minutes + 10m,
+    ),
+    total_width_seconds: 60 * judged.sum(call => call.wait.max_minutes - call.wait.min_minutes),
+    total_wait_seconds: judged.sum(call => call.waited.seconds()),
+  }
 }
 
 fn Visit.is_warned(self) -> Bool {
@@ -173,15 +181,41 @@ fn Visit.is_warned(self) -> Bool {
 
 fn Visit.is_late(self) -> Bool { (@finish else panic("a family never finished")) > closing }
 
-test "over whole days, the door warns most of those who finish late, and few others" {
-  set_time_limit(120s)
-  visits = ten_days(each(offices)).flat_map(registry => registry.visits)
+// A family is late if it finishes after closing, and welcomed if it wasn't warned.
+data DoorScore {
+  percent_of_late_warned: Int,
+  percent_of_warned_late: Int,
+  percent_of_welcomed_late: Int,
+}
+
+fn score_door(days: [Registry]) -> DoorScore {
+  visits = days.flat_map(registry => registry.visits)
   late = visits.filter(visit => visit.is_late())
   warned = visits.filter(visit => visit.is_warned())
   welcomed = visits.filter(visit => not visit.is_warned())
-  expect percent_of(late, visit => visit.is_warned()) >= 70
-  expect percent_of(warned, visit => visit.is_late()) >= 90
-  expect percent_of(welcomed, visit => visit.is_late()) < 7
+  DoorScore {
+    percent_of_late_warned: percent_of(late, visit => visit.is_warned()),
+    percent_of_warned_late: percent_of(warned, visit => visit.is_late()),
+    percent_of_welcomed_late: percent_of(welcomed, visit => visit.is_late()),
+  }
+}
+
+// The spec gives no figures. These limits are a little looser than the worst office's results.
+test "over whole days, most calls come within the range that was shown" {
+  set_time_limit(120s)
+  ranges = score_ranges(ten_days(each(offices)))
+  expect ranges.percent_right >= 60
+  expect ranges.percent_called_early < 15
+  expect ranges.percent_badly_overrun < 12
+  expect ranges.total_width_seconds < ranges.total_wait_seconds
+}
+
+test "over whole days, the door warns most of those who finish late, and few others" {
+  set_time_limit(120s)
+  warnings = score_door(ten_days(each(offices)))
+  expect warnings.percent_of_late_warned >= 70
+  expect warnings.percent_of_warned_late >= 90
+  expect warnings.percent_of_welcomed_late < 7
 }
 
 // These limits are set in the same way. The estimates count on bookings that turn out to be late or
@@ -189,18 +223,14 @@ test "over whole days, the door warns most of those who finish late, and few oth
 test "over whole days with bookings, the ranges and the door's warning are mostly right" {
   set_time_limit(120s)
   days = ten_days(each(offices), has_list: true)
-  judged = days.flat_map(registry => registry.judged)
-  expect percent_of(judged, call => call.is_right()) >= 66
-  expect percent_of(judged, call => call.waited < 1m * call.wait.min_minutes) < 19
-  expect percent_of(judged, call => call.waited > 1m * call.wait.max_minutes + 10m) < 4
-  expect 60 * judged.sum(call => call.wait.max_minutes - call.wait.min_minutes)
-    < judged.sum(call => call.waited.seconds()) * 110 / 100
+  ranges = score_ranges(days)
+  expect ranges.percent_right >= 66
+  expect ranges.percent_called_early < 19
+  expect ranges.percent_badly_overrun < 4
+  expect ranges.total_width_seconds < ranges.total_wait_seconds * 110 / 100
 
-  visits = days.flat_map(registry => registry.visits)
-  late = visits.filter(visit => visit.is_late())
-  warned = visits.filter(visit => visit.is_warned())
-  welcomed = visits.filter(visit => not visit.is_warned())
-  expect percent_of(late, visit => visit.is_warned()) >= 73
-  expect percent_of(warned, visit => visit.is_late()) >= 77
-  expect percent_of(welcomed, visit => visit.is_late()) < 5
+  warnings = score_door(days)
+  expect warnings.percent_of_late_warned >= 73
+  expect warnings.percent_of_warned_late >= 77
+  expect warnings.percent_of_welcomed_late < 5
 }

@@ -1,14 +1,6 @@
 import random
-import ./random_days { random_action, random_pause, random_setup }
-
-const opening = Moment.epoch() + 9h
-const walk_in = Action.issue(:walk_in)
-
-fn day_after(actions: [Action]) -> Day {
-  var day = Day.new(Setup { counters: Step.all, max_overtakes: 2 })
-  for action in actions { day.apply(action, opening) }
-  day
-}
+import ./tests/helpers/days { day_after, opening, walk_in }
+import ./tests/helpers/random_days { random_action, random_pause, random_setup }
 
 test "a service that an undo brings back isn't timed" {
   var undone = day_after([walk_in, :hold(0)])

@@ -1,18 +1,9 @@
 import random
-import ./board { Action }
 import ./day { Setup }
-import ./ticket { Step }
+import ./tests/helpers/days { day_after, opening, usual_counters, walk_in }
+import ./tests/helpers/random_days { random_service }
 
-const opening = Moment.epoch() + 9h
-const walk_in = Action.issue(:walk_in)
-
-// There's one counter for each step, and a document check is expected to take 2 to 6 minutes.
-fn day_after(actions: [Action]) -> Day {
-  var day = Day.new(Setup { counters: Step.all, max_overtakes: 2 })
-  for action in actions { day.apply(action, opening) }
-  day
-}
-
+// Until one has been timed, a document check is expected to take 2 to 6 minutes.
 fn ranges(day: Day, now: Moment = opening, bookings: [Booking] = []) -> List<(Int, Int)?> {
   waits(day, bookings, now).map(wait => wait.map(range => (range.min_minutes, range.max_minutes)))
 }
@@ -46,28 +37,18 @@ test "there's no range for a held place, or at a step whose counters are closed"
   expect ranges(day_after([:open_or_close(0), walk_in])) == [none]
 }
 
-// Most services are near the step's mean, and a few take much longer.
-fn random_service(edit rng: random.Rng, step: Step) -> Duration {
-  mean = [5m, 10m, 3m][Int(step)]
-  mean * (if rng.chance(0.1) { rng.between(130, 250) } else { rng.between(50, 130) }) / 100
-}
-
 test "in a busy room, most calls come within the range that was shown" {
   var hits = 0, total = 0, widths = 0s, waited = 0s
   for seed in 0..10 {
     var rng = random.new(seed), now = opening
-    var day = Day.new(Setup {
-      counters: [:documents, :documents, :clerk, :clerk, :signing],
-      max_overtakes: 2,
-    })
-
+    var day = Day.new(Setup { counters: usual_counters, max_overtakes: 2 })
     var ends = Map<Size, Moment>(), promises = List<(Size, Moment, Wait)>()
     for _ in 0..30 { day.apply(walk_in, now) }
     loop {
       for id, counter in day.board.counters {
         call = counter.call else continue
         if ends.has(id) { continue }
-        ends[id] = now + random_service(edit rng, counter.step)
+        ends[id] = now + random_service(edit rng, [5m, 10m, 3m][Int(counter.step)])
         for (_, shown_at, wait) in promises.filter(promise => promise.0 == call.ticket) {
           total += 1
           widths += 1m * (wait.max_minutes - wait.min_minutes)

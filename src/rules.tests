@@ -1,7 +1,8 @@
 // Compares the board with a plain model, which is written from the spec and README.md and calls
 // none of the board's code.
 import random
-import ./random_days { random_action, random_setup }
+import ./tests/helpers/days { usual_counters }
+import ./tests/helpers/random_days { random_action, random_setup }
 import ./ticket { Step }
 
 data Family {
@@ -155,7 +156,7 @@ fn compare_for_a_day(edit rng: random.Rng, steps: [Step], limit: Size) {
 test "the board agrees with the model through many random days" {
   for seed in 0..200 {
     var rng = random.new(seed)
-    compare_for_a_day(edit rng, [:documents, :documents, :clerk, :clerk, :signing], seed % 4)
+    compare_for_a_day(edit rng, usual_counters, seed % 4)
   }
 }
 

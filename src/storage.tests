@@ -1,6 +1,6 @@
 import random
 import system { FakeDisk }
-import ./random_days { random_action, random_pause, random_setup }
+import ./tests/helpers/random_days { random_action, random_pause, random_setup }
 
 with Fs, Disk, FileInfo, FileControl = FakeDisk.new()
 

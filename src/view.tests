@@ -5,10 +5,10 @@ import extra/tui
 import ./booking { Booking }
 import ./day { Day, Setup }
 import ./draws { Draw }
-import ./random_days { random_action, random_setup }
+import ./tests/helpers/days { opening, usual_counters }
+import ./tests/helpers/random_days { random_action, random_setup }
 import ./ticket { Step }
 
-const opening = Moment.epoch() + 9h
 const escape = "\x1b"
 
 type Room { app: App, session: ui.Session, now: Moment, save_problem: Text? = none }
@@ -438,7 +438,7 @@ fn Room.numbers(self) -> List<Int?> {
 }
 
 test "a wrong finish is put right when it's too late to undo it" {
-  var room = Room.with_counters([:documents, :documents, :clerk, :clerk, :signing])
+  var room = Room.usual()
   screen = room.type_slowly("w1wwb1\r")
   expect room.numbers() == [2, 3, none, none, none]
   expect screen.contains("Documents queue: 1") and screen.contains("│ 1 0-6 min │")
@@ -735,7 +735,7 @@ test "everything fits at 80 by 24, with any number of counters and a failed save
 
 // A registry with the counters that the options give by default.
 fn Room.usual(max_overtakes: Size = 2, bookings: List<Booking>? = none) -> Room {
-  Room.with_counters([:documents, :documents, :clerk, :clerk, :signing], max_overtakes, bookings)
+  Room.with_counters(usual_counters, max_overtakes, bookings)
 }
 
 // What each counter's tile says below its number.

@@ -1,9 +1,9 @@
 // Random offices and actions, for the tests that play whole days.
 import random
-import ./board { Action, Board }
-import ./booking { Booking }
-import ./day { Setup }
-import ./ticket { Step }
+import /src/board { Action, Board }
+import /src/booking { Booking }
+import /src/day { Setup }
+import /src/ticket { Step }
 
 // The counters are in any order, and a step may have none, as in a file that's been edited.
 pub fn random_setup(edit rng: random.Rng) -> Setup {
@@ -44,4 +44,10 @@ pub fn random_pause(edit rng: random.Rng) -> Duration {
     1..=3 => 0s
     else => 1us * rng.below(120_000_000)
   }
+}
+
+// Most services are near the step's mean, and a few take much longer.
+pub fn random_service(edit rng: random.Rng, mean: Duration) -> Duration {
+  percent = if rng.chance(0.1) { rng.between(130, 250) } else { rng.between(50, 130) }
+  mean * percent / 100
 }
