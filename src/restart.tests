@@ -1,10 +1,8 @@
 // These tests run the real main on a simulated machine, whose clock and power they control.
 import io
 import random
-import system { Stdout }
 import tasks
 import time
-import extra/tui
 import server/scenarios {
   HostProcess, becomes_true, main_host, move_clock, power_loss, read_file, run_command,
   set_disk_fault, start_command, write_file,
@@ -12,34 +10,11 @@ import server/scenarios {
 import ./day { Day }
 import ./main
 import ./storage
-
-fn screen(board: HostProcess) -> Text {
-  var pane = tui.Pane.new(80, 24, 0)
-  _ = pane.push(board.terminal_output().bytes)
-  pane.frame(0).text()
+import ./tests/helpers/flow_control { Flow, FlowControl, main_with_flow_control }
+import ./tests/helpers/machine {
+  drawn_tiles, finishes, press, saved_so_far, screen, set_clock, switch_off, switch_on, todays_file,
 }
-
-// The counters' tiles, which lie between the heading and the queues.
-fn tiles(board: HostProcess) -> Text {
-  screen(board).cut_text("Documents queue").0.lines()[1..].join("\n")
-}
-
-// Types the keys, and waits for the screen to show the text.
-fn press(board: HostProcess, typed: Str, expected: Str) {
-  board.type_text(typed)
-  expect becomes_true(5s, () => screen(board).contains(expected))
-}
-
-fn switch_on(arguments: Str) -> HostProcess {
-  board = start_command(arguments, has_terminal: true)
-  press(board, "", "NOW SERVING")
-  board
-}
-
-fn switch_off(board: HostProcess) -> Int? {
-  board.type_text("qy")
-  board.wait_for_exit(5s)
-}
+import ./tests/helpers/terminal_text { ctrl_c, escape, tile_numbers }
 
 test "a board that's left on overnight starts again at number 1" with scenarios {
   scenarios.run(main.main, autostart: false, () => {
@@ -130,7 +105,7 @@ test "a damaged file is refused and left alone" with scenarios {
   ).replace("EVENT", impossible_event)
 
   scenarios.run(main.main, autostart: false, () => {
-    file = "days/{time.date(Clock.now())}.json"
+    file = todays_file()
     write_file(file, damaged)
     result = run_command("--save days")
     expect result.exit_code == 1 and result.stderr.contains("can't read")
@@ -232,7 +207,7 @@ const sample_day: [u8] = embed "samples/day.json"
 
 test "a day that an earlier build saved is resumed, and can be undone" with scenarios {
   scenarios.run(main.main, autostart: false, () => {
-    write_file("days/{time.date(Clock.now())}.json", sample_day)
+    write_file(todays_file(), sample_day)
     board = switch_on("--save days")
     press(board, "", "last number issued: 4")
     press(board, "u", "Counter 5 will call nobody else.")
@@ -256,33 +231,31 @@ test "a b is saved, and can be undone after a restart" with scenarios {
       press(before, "1", "Documents queue: {waiting}")
     }
 
-    mistaken = tiles(before)
+    mistaken = drawn_tiles(before)
     press(before, "b1\r", "Number 1 is sent back to Documents.")
-    corrected = tiles(before)
+    corrected = drawn_tiles(before)
     expect corrected != mistaken and switch_off(before) == 0
     after = switch_on(arguments)
-    expect tiles(after) == corrected and screen(after).contains("Documents queue: 1")
+    expect drawn_tiles(after) == corrected and screen(after).contains("Documents queue: 1")
     press(after, "uy", "Clerk queue: 1")
-    expect tiles(after) == mistaken and screen(after).contains("Documents queue: 0")
+    expect drawn_tiles(after) == mistaken and screen(after).contains("Documents queue: 0")
     expect switch_off(after) == 0
   })
 }
-
-const ctrl_c = "\x03"
 
 test "Ctrl-C asks before it switches the board off" with scenarios {
   arguments = each("", "--save days")
   scenarios.run(main.main, autostart: false, () => {
     board = switch_on(arguments)
     press(board, "ww", "Number 2 is issued")
-    serving = tiles(board)
+    serving = drawn_tiles(board)
     for key in [ctrl_c, ctrl_c, "1"] {
       board.type_text(key)
       expect board.wait_for_exit(3s) is none and screen(board).contains("Switch the board off?")
     }
 
     press(board, "n", "q quit")
-    expect tiles(board) == serving
+    expect drawn_tiles(board) == serving
     board.type_text("h1{ctrl_c}y")
     expect board.wait_for_exit(5s) == 0
   })
@@ -311,7 +284,7 @@ test "whenever it's typed, no key but a yes to quitting takes the board off the 
     for code in 0..128 {
       key = Char(u8(code))
       if opener == "q" and key is 'y' | 'Y' { continue }
-      board.type_text("\x1bw{opener}")
+      board.type_text("{escape}w{opener}")
       _ = tasks.sleep(100ms)
       move_clock(clock_change)
       board.type_text("{key}")
@@ -338,12 +311,6 @@ test "a list that's bad or can't be read stops the start" with scenarios {
     result = run_command("--bookings {file}")
     expect result.exit_code == 1 and result.stderr.contains(reason)
   })
-}
-
-// Sets the clock to this long after the start of 2027-03-01.
-fn set_clock(time_of_day: Duration) {
-  date = time.Date { year: 2027, month: 3, day: 1 }
-  move_clock(date.start_of_day() + time_of_day - Clock.now())
 }
 
 test "the list is read once, and each day uses its own lines" with scenarios {
@@ -377,7 +344,7 @@ test "a restart keeps each check-in, whatever has become of the list" with scena
     expect screen(after).contains("3 appt") and not after.terminal_output().contains("early")
     if edited is not none {
       press(after, "a7\r", "already checked in, as number 3.")
-      press(after, "\x1b", "q quit")
+      press(after, escape, "q quit")
     }
 
     expect screen(after).contains("1 to come, the earliest at 13:00") == (edited is not none)
@@ -403,16 +370,16 @@ test "a promotion at the start is saved, with no key pressed" with scenarios {
 test "a move is saved, and lasts until the date changes" with scenarios {
   scenarios.run(main.main, autostart: false, () => {
     before = switch_on("--save days")
-    opening_tiles = tiles(before)
+    opening_tiles = drawn_tiles(before)
     press(before, "t4d", "Counter 4 is moved to Documents.")
-    moved_tiles = tiles(before)
+    moved_tiles = drawn_tiles(before)
     expect moved_tiles != opening_tiles and switch_off(before) == 0
     after = switch_on("--save days")
-    expect tiles(after) == moved_tiles and not screen(after).contains("Today keeps")
+    expect drawn_tiles(after) == moved_tiles and not screen(after).contains("Today keeps")
     press(after, "www", "Number 3 is issued")
     press(after, "t4s", "Counter 4 moves to Signing once number 3 finishes Documents.")
     move_clock(24h)
-    expect becomes_true(5s, () => tiles(after) == opening_tiles)
+    expect becomes_true(5s, () => drawn_tiles(after) == opening_tiles)
     expect switch_off(after) == 0
   })
 }
@@ -421,60 +388,17 @@ test "a busy counter's move survives a power cut, and can then be undone" with s
   scenarios.run(main.main, autostart: false, () => {
     before = switch_on("--save days")
     press(before, "w", "Number 1 is issued")
-    unmoved_tiles = tiles(before)
+    unmoved_tiles = drawn_tiles(before)
     press(before, "t1s", "→ Signing")
-    moved_tiles = tiles(before)
+    moved_tiles = drawn_tiles(before)
     power_loss()
     after = switch_on(each("--save days", "--save days --clerks 3"))
-    expect tiles(after) == moved_tiles
+    expect drawn_tiles(after) == moved_tiles
     press(after, "uy", "That's undone")
-    expect tiles(after) == unmoved_tiles
+    expect drawn_tiles(after) == unmoved_tiles
     expect switch_off(after) == 0
   })
 }
-
-// Holds up the terminal's output, as flow control does.
-shared port Flow = FlowControl { pause_after, resume, take_turn }
-
-type FlowControl { writes_left: Size? = none }
-
-const flow_changed = tasks.Notify.new()
-
-fn FlowControl.pause_after(edit self, writes: Size) {
-  @writes_left = writes
-  flow_changed.wake_all()
-}
-
-fn FlowControl.resume(edit self) {
-  @writes_left = none
-  flow_changed.wake_all()
-}
-
-fn FlowControl.take_turn(edit self) -> Bool {
-  left = @writes_left else return true
-  @writes_left = max(left - 1, 0)
-  left > 0
-}
-
-type ControlledOutput {}
-
-ControlledOutput is Stdout {
-  forward write, flush
-
-  fn write_unbuffered(self, data: [u8], more_ms: Int) -> Stdout.write_unbuffered {
-    _ = flow_changed.wait_until(forever, () => Flow.take_turn())
-    Stdout.write_unbuffered(data, more_ms)
-  }
-}
-
-fn main_with_flow_control() -> u8 {
-  with Stdout = ControlledOutput {} { main.main() }
-}
-
-fn todays_file() -> Text { "days/{time.date(Clock.now())}.json" }
-
-// How many times a counter has finished, by the saved day.
-fn finishes() -> Int? { read_file(todays_file())?.count("finish") }
 
 test "while the screen is held up, a doubled key is refused" with scenarios, Flow = FlowControl {} {
   gap = each(200ms, 1s, 3s)
@@ -581,11 +505,11 @@ test "however the screen is held up, a key only finishes the call that was on it
         3 => Flow.resume()
         4 => set_disk_fault(if rng.chance(0.5) { :ok } else { :slow(300ms) }, optional: true)
         5 => board.type_text("w".repeat(rng.between(1, 5)))
-        6 => board.type_text("m{rng.between(1, 4)}\r\x1b")
+        6 => board.type_text("m{rng.between(1, 4)}\r{escape}")
         7 => move_clock(if rng.chance(0.3) { 2m } else { 0m })
         else => {
           key = rng.between(1, 3)
-          faces = screen(board).lines()[2].replace("│", " ").words().map(face => face.to_int())
+          faces = tile_numbers(screen(board))
           if faces[key - 1] is some(number) { seen.push((key, number)) }
           board.type_text("{key}")
         }
@@ -676,9 +600,6 @@ test "a lone board goes on saving in a copy of its folder, or an empty one" with
     expect switch_off(after) == 0
   })
 }
-
-// Today's file without its closing brackets, so that a later version starts with an earlier one.
-fn saved_so_far() -> Text { (read_file(todays_file()) else "").trim_suffix("]}") }
 
 test "whatever becomes of their folder, boards lose no family, and only one goes unwarned"
     with scenarios {
@@ -782,7 +703,7 @@ test "a new closing time applies at once, and the counters go on calling after i
     after.resize(80, 14)
     _ = tasks.sleep(3s)
     press(after, "1", "Counter 1 has finished.")
-    faces = screen(after).lines()[2].replace("│", " ").words().map(face => face.to_int())
+    faces = tile_numbers(screen(after))
     expect faces == [none, 2, 1, none, none] and switch_off(after) == 0
   })
 }

@@ -1,69 +1,13 @@
 // A Session runs the view with no terminal.
 import random
 import zone { Zone }
-import extra/tui
 import ./booking { Booking }
 import ./day { Day, Setup }
-import ./draws { Draw }
-import ./tests/helpers/days { opening, usual_counters }
-import ./tests/helpers/random_days { random_action, random_setup }
 import ./ticket { Step }
-
-const escape = "\x1b"
-
-type Room { app: App, session: ui.Session, now: Moment, save_problem: Text? = none }
-
-// A registry with one counter for each step.
-fn Room.new() -> Room { Room.with_counters(Step.all) }
-
-fn Room.with_counters(
-  counters: [Step],
-  max_overtakes: Size = 2,
-  bookings: List<Booking>? = none,
-) -> Room {
-  day = Day.new(Setup { counters, max_overtakes })
-  Room {
-    app: App.new(day, bookings, Zone.new_utc(), opening + 7h, opening),
-    session: ui.Session.new((80, 24)),
-    now: opening,
-  }
-}
-
-// Returns the screen after these keys, with each run of spaces as one.
-fn Room.press(edit self, typed: Str) -> Text {
-  @session.send_keys(typed, uses_alt: false)
-  @render().text().words().list().join(" ")
-}
-
-fn Room.render(edit self) -> tui.Frame {
-  frame = @session.render((edit provider) => with ui.View = edit provider {
-    show(edit @app, @save_problem, @now)
-  })
-
-  @app.key_guard.note_draws([Draw { counters: @app.day.board.counters, start: @now, end: @now }])
-  frame
-}
-
-fn Room.wait(edit self, time: Duration) -> Text {
-  @now += time
-  @session.advance(time)
-  @press("")
-}
-
-// Types the keys three seconds apart, and returns the screen.
-fn Room.type_slowly(edit self, typed: Str) -> Text {
-  for key in typed.chars {
-    _ = @wait(3s)
-    _ = @press("{key}")
-  }
-
-  @press("")
-}
-
-fn screen_after(typed: Str) -> Text {
-  var room = Room.new()
-  room.type_slowly(typed)
-}
+import ./tests/helpers/days { opening }
+import ./tests/helpers/random_days { random_action, random_setup }
+import ./tests/helpers/room { Room, screen_after }
+import ./tests/helpers/terminal_text { ctrl_z, escape, tile_numbers }
 
 test "w and a issue numbers from one sequence" {
   expect screen_after("ww").contains("Number 2 is issued (walk-in).")
@@ -212,19 +156,6 @@ test "the attendant can still read a new number after someone else's key" {
   expect screen_after("ww1").contains("last number issued: 2")
 }
 
-// Twelve walk-ins are in the room, and all three counters have been busy for a minute.
-fn Room.busy() -> Room {
-  var room = Room.new()
-  for typed in ["w".repeat(12), "1", "21"] {
-    _ = room.press(typed)
-    _ = room.wait(1m)
-  }
-
-  room
-}
-
-fn Room.steps(self) -> List<Step> { @app.day.board.tickets.map(ticket => ticket.step) }
-
 test "with Caps Lock on, holding number 12 frees no counter" {
   var room = Room.busy()
   expect room.press("H12\r").contains("Number 12's place is held.")
@@ -314,16 +245,10 @@ test "Ctrl-L redraws the screen, and isn't a mistyped letter" {
   expect screen_after("w\x0c1").contains("Counter 1 has finished.")
 }
 
-// What each counter's tile shows, on a screen that's too short for large digits.
-fn Room.tiles(edit self) -> List<Int?> {
-  screen = @render().text()
-  screen.lines()[2].replace("│", " ").words().map(face => face.to_int())
-}
-
 test "whatever is typed, a family moves on only after two seconds on its tile" (seed: Int) {
   var rng = random.new(seed), room = Room.new()
   room.session.resize((80, 14))
-  var tiles = room.tiles(), shown_since = List.filled(3, opening)
+  var shown = tile_numbers(room.render().text()), shown_since = List.filled(3, opening)
   phrases =
     "w A 1 1 2 2 3 3 11 H1\r h2\r m3\r r1\r R2\r x3\r r3\r c1 C2 uy UY j1\r {escape}" + " b1\r B2\r"
   for _ in 0..60 {
@@ -338,15 +263,15 @@ test "whatever is typed, a family moves on only after two seconds on its tile" (
         counter = Int(ticket.step)
         is_restored = key is 'y' | 'Y' and to_undo == :send_back(id)
         if (is_newly_done or Int(after.step) > counter) and not is_restored {
-          expect "{key}" == "{counter + 1}" and tiles[counter] == id + 1
+          expect "{key}" == "{counter + 1}" and shown[counter] == id + 1
           expect room.now - shown_since[counter] >= 2s
         }
       }
 
-      for counter, number in room.tiles() {
+      for counter, number in tile_numbers(room.render().text()) {
         expect number == room.app.day.board.counters[counter].call.map(call => call.ticket + 1)
-        if number != tiles[counter] { shown_since[counter] = room.now }
-        tiles[counter] = number
+        if number != shown[counter] { shown_since[counter] = room.now }
+        shown[counter] = number
       }
     }
   }
@@ -430,11 +355,6 @@ test "every special key pauses the counters' keys, whatever a terminal sends for
   lettered = "ABCDEFGHPQRS".char_list().flat_map(code => ["[{code}", "O{code}", "[1;5{code}"])
   var room = Room.new()
   expect room.press("{escape}{each(numbered + lettered)}").contains("That key did nothing.")
-}
-
-// The number that each counter has, as the room sees it.
-fn Room.numbers(self) -> List<Int?> {
-  @app.day.board.counters.map(counter => counter.call.map(call => call.ticket + 1))
 }
 
 test "a wrong finish is put right when it's too late to undo it" {
@@ -550,12 +470,6 @@ test "whatever is being asked, only a yes to the question about quitting quits" 
     _ = room.press("w{opener}{key}{key}")
     expect room.session.has_quit() == (opener == "q" and key is 'y' | 'Y')
   }
-}
-
-// Each booking is a reference, and how long after 09:00 it's booked for.
-fn Room.booked(bookings: [(Int, Duration)], max_overtakes: Size = 2) -> Room {
-  list = bookings.map(((reference, offset)) => Booking { reference, time: opening + offset })
-  Room.with_counters(Step.all, max_overtakes, list)
 }
 
 test "a booking is to come until it would be late, and then a no-show" {
@@ -733,26 +647,6 @@ test "everything fits at 80 by 24, with any number of counters and a failed save
   expect room.press("").contains("│ 121 early {wait.min_minutes}-{wait.max_minutes} min │")
 }
 
-// A registry with the counters that the options give by default.
-fn Room.usual(max_overtakes: Size = 2, bookings: List<Booking>? = none) -> Room {
-  Room.with_counters(usual_counters, max_overtakes, bookings)
-}
-
-// What each counter's tile says below its number.
-fn Room.captions(edit self) -> List<Text> {
-  screen = @render().text()
-  lines = screen.cut_text("Documents queue").0.lines()
-  var captions = List<Text>()
-  for row, line in lines {
-    if not line.starts_with("╰") { continue }
-    for cell in lines[row - 1].split_text("│") {
-      if not cell.is_blank() { captions.push(cell.trim()) }
-    }
-  }
-
-  captions
-}
-
 test "a counter that's moved calls for its new step, and its tile and the ranges follow" {
   var room = Room.usual()
   _ = room.press("wwwww")
@@ -852,8 +746,6 @@ test "a counter's digit that's held down through its move doesn't free it" {
   expect room.steps() == Room.busy().steps()
   expect room.type_slowly("1").contains("Counter 1 has finished.")
 }
-
-const ctrl_z = "\x1a"
 
 test "Ctrl-Z pauses the counters' keys" {
   var room = Room.usual()
