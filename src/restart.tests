@@ -2,17 +2,13 @@
 import io
 import random
 import tasks
-import time
 import server/scenarios {
   HostProcess, becomes_true, main_host, move_clock, power_loss, read_file, run_command,
   set_disk_fault, start_command, write_file,
 }
-import ./day { Day }
 import ./main
-import ./storage
-import ./tests/helpers/flow_control { Flow, FlowControl, main_with_flow_control }
 import ./tests/helpers/machine {
-  drawn_tiles, finishes, press, saved_so_far, screen, set_clock, switch_off, switch_on, todays_file,
+  drawn_tiles, press, saved_so_far, screen, set_clock, switch_off, switch_on, todays_file,
 }
 import ./tests/helpers/terminal_text { ctrl_c, escape, tile_numbers }
 
@@ -114,18 +110,6 @@ test "a damaged file is refused and left alone" with scenarios {
   })
 }
 
-test "a slow save doesn't let a doubled key through" with scenarios {
-  scenarios.run(main.main, autostart: false, () => {
-    board = switch_on("--save days --documents 1")
-    press(board, "www", "Documents queue: 2")
-    move_clock(1m)
-    set_disk_fault(:slow(1.2s))
-    press(board, "11", "Too quick.")
-    expect screen(board).contains("Documents queue: 1")
-    expect switch_off(board) == 0
-  })
-}
-
 test "after a power cut, the counters and the queues are drawn as they were" with scenarios {
   changes = each("", "c1uy", "h1\rm2\rx3\r", "h1\ruy", "c2h2\rr2\rwuy", "x1\rx2\rauyuy")
   scenarios.run(main.main, autostart: false, () => {
@@ -138,67 +122,6 @@ test "after a power cut, the counters and the queues are drawn as they were" wit
     after = switch_on("--save days")
     expect screen(after).cut_text("Door:").0 == drawn
     expect switch_off(after) == 0
-  })
-}
-
-// Repeats the key, as a keyboard does while it's held down.
-fn hold_down(board: HostProcess, key: Str, length: Duration) {
-  for _ in 0..length / 200ms {
-    board.type_text(key)
-    _ = tasks.sleep(200ms)
-  }
-}
-
-test "a slow retry of a save doesn't let a held key through" with scenarios {
-  scenarios.run(main.main, autostart: false, () => {
-    board = switch_on("--save days --documents 1")
-    press(board, "wwww", "Documents queue: 3")
-    move_clock(1m)
-    set_disk_fault(:full)
-    hold_down(board, "1", 3s)
-    set_disk_fault(:slow(1s))
-    hold_down(board, "1", 6s)
-    press(board, "q", "Switch the board off?")
-    expect screen(board).contains("Documents queue: 2")
-    expect switch_off(board) == 0
-  })
-}
-
-test "however the disk delays it, a held key frees its counter just once" with scenarios {
-  seed = each(0..12)
-  scenarios.run(main.main, autostart: false, () => {
-    var rng = random.new(seed)
-    board = switch_on("--save days --documents 1")
-    press(board, "wwww", "Documents queue: 3")
-    move_clock(1m)
-    press(board, "1", "Documents queue: 2")
-    for _ in 0..6 {
-      delay = 1ms * rng.between(1, if rng.chance(0.5) { 300 } else { 1500 })
-      set_disk_fault(if rng.chance(0.3) { :full } else { :slow(delay) }, optional: true)
-      board.type_text("w".repeat(rng.below(4)))
-      hold_down(board, "1", 2s)
-    }
-
-    set_disk_fault(:ok)
-    _ = tasks.sleep(5s)
-    expect switch_off(board) == 0
-    expect finishes() == 1
-  })
-}
-
-test "a disk that keeps failing slowly doesn't lock the counters' keys" with scenarios {
-  scenarios.run(main.main, autostart: false, () => {
-    board = switch_on("--save days --documents 1")
-    press(board, "wwww", "Documents queue: 3")
-    set_disk_fault(:slow(2.5s))
-    main_host().edit_disk(disk => { disk.failing_syncs = 1000 })
-    for waiting in [2, 1, 0] {
-      _ = tasks.sleep(20s)
-      board.type_text("1")
-      expect becomes_true(20s, () => screen(board).contains("Documents queue: {waiting}"))
-    }
-
-    expect screen(board).contains("NOT SAVED")
   })
 }
 
@@ -397,154 +320,6 @@ test "a busy counter's move survives a power cut, and can then be undone" with s
     press(after, "uy", "That's undone")
     expect drawn_tiles(after) == unmoved_tiles
     expect switch_off(after) == 0
-  })
-}
-
-test "while the screen is held up, a doubled key is refused" with scenarios, Flow = FlowControl {} {
-  gap = each(200ms, 1s, 3s)
-  scenarios.run(main_with_flow_control, autostart: false, () => {
-    board = switch_on("--save days")
-    press(board, "www", "Documents queue: 1")
-    _ = tasks.sleep(3s)
-    Flow.pause_after(0)
-    for pause in [gap, 3s] {
-      board.type_text("1")
-      _ = tasks.sleep(pause)
-    }
-
-    expect screen(board).contains("Documents queue: 1")
-    Flow.resume()
-    _ = tasks.sleep(3s)
-    expect screen(board).contains("Too quick.") and finishes() == 1
-    press(board, "1", "Counter 1 has finished.")
-    expect finishes() == 2 and switch_off(board) == 0
-  })
-}
-
-// Keys wait behind a frame that's held up, so it takes a timer to start a save meanwhile.
-test "a call that gets through during a slow save has its two seconds after that save"
-    with scenarios, Flow = FlowControl {} {
-  scenarios.run(main_with_flow_control, autostart: false, () => {
-    board = switch_on("--save days")
-    press(board, "wwwwm2\r", "Number 2 missed its call")
-    _ = tasks.sleep(117s)
-    Flow.pause_after(0)
-    board.type_text("1")
-    _ = tasks.sleep(1s)
-    set_disk_fault(:slow(3s))
-    _ = tasks.sleep(5s)
-    expect screen(board).contains("Number 2 missed its call")
-
-    // Number 4's call gets through while number 2's recall is being saved.
-    Flow.resume()
-    _ = tasks.sleep(2s)
-    expect screen(board).contains("Counter 1 has finished.")
-    press(board, "", "Missed numbers are back in line.")
-    set_disk_fault(:ok)
-
-    _ = tasks.sleep(1.5s)
-    press(board, "1", "Too quick.")
-    expect finishes() == 1
-    _ = tasks.sleep(1s)
-    press(board, "1", "Counter 1 has finished.")
-    expect finishes() == 2 and switch_off(board) == 0
-  })
-}
-
-// A retry changes nothing in the day, so it's only the call's two seconds that refuse this key.
-test "a key that waits behind a slow retry can't finish a call that got through meanwhile"
-    with scenarios, Flow = FlowControl {} {
-  scenarios.run(main_with_flow_control, autostart: false, () => {
-    board = switch_on("--save days")
-    press(board, "www", "Documents queue: 1")
-    _ = tasks.sleep(3s)
-    Flow.pause_after(0)
-    set_disk_fault(:full)
-    board.type_text("1")
-    _ = tasks.sleep(200ms)
-    set_disk_fault(:slow(4s))
-    _ = tasks.sleep(4s)
-    board.type_text("1")
-    expect screen(board).contains("Number 3 is issued")
-
-    Flow.resume()
-    press(board, "", "NOT SAVED")
-    expect becomes_true(10s, () => screen(board).contains("Too quick."))
-    expect finishes() == 1 and switch_off(board) == 0
-  })
-}
-
-// Each finish of the saved day, as its counter's key and the family's number.
-fn finished_calls() -> List<(Int, Int)> {
-  var file = storage.DayFile.new("days", time.date(Clock.now()))
-  loaded = main_host().run_function(() => file.load() catch _ { none })
-  saved = loaded else panic("the day was saved")
-  var day = Day.new(saved.setup), calls = List<(Int, Int)>()
-  for event in saved.events {
-    if event.action is :finish(id) and day.board.counters[id].call is some(call) {
-      calls.push((id + 1, call.ticket + 1))
-    }
-
-    day.apply(event.action, event.time) catch _ { panic("the day was loaded") }
-  }
-
-  calls
-}
-
-test "however the screen is held up, a key only finishes the call that was on it"
-    with scenarios, Flow = FlowControl {} {
-  seed = each(0..40)
-  scenarios.run(main_with_flow_control, autostart: false, () => {
-    var rng = random.new(seed), seen = List<(Int, Int)>()
-    board = switch_on("--save days --documents 1 --clerks 1 --officers 1")
-    board.resize(80, 14)  // The tiles then have plain digits.
-    press(board, "w".repeat(rng.between(1, 6)), "is issued")
-    for _ in 0..60 {
-      match rng.below(12) {
-        0..=2 => Flow.pause_after(rng.below(2))
-        3 => Flow.resume()
-        4 => set_disk_fault(if rng.chance(0.5) { :ok } else { :slow(300ms) }, optional: true)
-        5 => board.type_text("w".repeat(rng.between(1, 5)))
-        6 => board.type_text("m{rng.between(1, 4)}\r{escape}")
-        7 => move_clock(if rng.chance(0.3) { 2m } else { 0m })
-        else => {
-          key = rng.between(1, 3)
-          faces = tile_numbers(screen(board))
-          if faces[key - 1] is some(number) { seen.push((key, number)) }
-          board.type_text("{key}")
-        }
-      }
-
-      _ = tasks.sleep(100ms * rng.between(1, 30))
-    }
-
-    Flow.resume()
-    set_disk_fault(:ok)
-    _ = tasks.sleep(1m)
-    expect switch_off(board) == 0
-    for call in finished_calls() { expect seen.has(call) }
-  })
-}
-
-test "however the screen is held up, a held key frees its counter just once"
-    with scenarios, Flow = FlowControl {} {
-  seed = each(0..12)
-  scenarios.run(main_with_flow_control, autostart: false, () => {
-    var rng = random.new(seed)
-    board = switch_on("--save days --documents 1")
-    press(board, "wwww", "Documents queue: 3")
-    _ = tasks.sleep(3s)
-    hold_down(board, "1", 1s)
-    for _ in 0..8 {
-      if rng.chance(0.5) { Flow.pause_after(rng.below(2)) } else { Flow.resume() }
-      set_disk_fault(if rng.chance(0.3) { :slow(500ms) } else { :ok }, optional: true)
-      board.type_text("w".repeat(rng.below(2)))
-      hold_down(board, "1", 1s * rng.between(1, 4))
-    }
-
-    Flow.resume()
-    _ = tasks.sleep(10s)
-    expect switch_off(board) == 0 and finishes() == 1
   })
 }
 

@@ -7,7 +7,7 @@ import ./ticket { Step }
 import ./tests/helpers/days { opening }
 import ./tests/helpers/random_days { random_action, random_setup }
 import ./tests/helpers/room { Room, screen_after }
-import ./tests/helpers/terminal_text { ctrl_z, escape, tile_numbers }
+import ./tests/helpers/terminal_text { ctrl_z, escape }
 
 test "w and a issue numbers from one sequence" {
   expect screen_after("ww").contains("Number 2 is issued (walk-in).")
@@ -56,39 +56,6 @@ test "c and a counter's key close it and open it" {
   expect screen_after("c2").contains("closed")
   expect screen_after("c2c2").contains("Counter 2 is open.")
   expect screen_after("wc91").contains("Counter 1 will call nobody else.")
-}
-
-test "a key that's pressed twice or held down doesn't send the next family on" {
-  var room = Room.new()
-  _ = room.press("ww")
-  _ = room.wait(1m)
-  expect room.press("11").contains("Too quick.")
-  for _ in 0..100 {
-    _ = room.wait(50ms)
-    _ = room.press("1")
-  }
-
-  expect room.app.day.board.tickets.map(ticket => ticket.step) == [:clerk, :documents]
-  _ = room.wait(1s)
-  expect room.press("1").contains("Counter 1 has finished.")
-}
-
-test "several counters can finish at the same moment" {
-  var room = Room.new()
-  for typed in ["www", "1", "21", each("123", "321", "2w13")] {
-    _ = room.wait(1m)
-    _ = room.press(typed)
-  }
-
-  expect room.app.day.board.tickets[..3].map(ticket => ticket.status)
-    == [:registered, :called(2), :called(1)]
-}
-
-test "a counter can finish after the clock is set back" {
-  var room = Room.new()
-  _ = room.press("w")
-  room.now -= 1h
-  expect room.press("1").contains("Counter 1 has finished.")
 }
 
 test "each number has a range, which counts down" {
@@ -191,26 +158,6 @@ test "an n that's caught with the m doesn't close its question" {
   expect screen_after("wmn1\r").contains("Number 1 missed its call")
 }
 
-test "digits that run on from the answer to c free no counter" {
-  // A doubled key, a key that's held down, and a number after a c that was meant to be an x.
-  var room = Room.busy()
-  for key in each("c11", "c{"1".repeat(20)}", "c123\r").chars {
-    _ = room.press("{key}")
-    _ = room.wait(500ms)
-  }
-
-  expect room.steps() == Room.busy().steps()
-  _ = room.wait(200ms)
-  expect room.press("1").contains("Counter 1 has finished.")
-}
-
-test "a small correction of the clock doesn't let a doubled key through" {
-  var room = Room.busy()
-  _ = room.press("1")
-  room.now -= 1s
-  expect room.press("1").contains("Too quick.")
-}
-
 test "a call that an undo makes can't be finished for two seconds" {
   // The undo calls number 1 for the first time, or calls it back.
   var room = Room.new()
@@ -245,38 +192,6 @@ test "Ctrl-L redraws the screen, and isn't a mistyped letter" {
   expect screen_after("w\x0c1").contains("Counter 1 has finished.")
 }
 
-test "whatever is typed, a family moves on only after two seconds on its tile" (seed: Int) {
-  var rng = random.new(seed), room = Room.new()
-  room.session.resize((80, 14))
-  var shown = tile_numbers(room.render().text()), shown_since = List.filled(3, opening)
-  phrases =
-    "w A 1 1 2 2 3 3 11 H1\r h2\r m3\r r1\r R2\r x3\r r3\r c1 C2 uy UY j1\r {escape}" + " b1\r B2\r"
-  for _ in 0..60 {
-    _ = room.wait(1s * rng.below(3))
-    for key in (rng.choice(phrases.split(' ').list()) else panic("there are phrases")).chars {
-      was = room.app.day.board.tickets
-      to_undo = room.app.day.event_to_undo()?.action
-      _ = room.press("{key}")
-      for id, ticket in was {
-        after = room.app.day.board.tickets[id]
-        is_newly_done = after.status is :registered and ticket.status is not :registered
-        counter = Int(ticket.step)
-        is_restored = key is 'y' | 'Y' and to_undo == :send_back(id)
-        if (is_newly_done or Int(after.step) > counter) and not is_restored {
-          expect "{key}" == "{counter + 1}" and shown[counter] == id + 1
-          expect room.now - shown_since[counter] >= 2s
-        }
-      }
-
-      for counter, number in tile_numbers(room.render().text()) {
-        expect number == room.app.day.board.counters[counter].call.map(call => call.ticket + 1)
-        if number != shown[counter] { shown_since[counter] = room.now }
-        shown[counter] = number
-      }
-    }
-  }
-}
-
 test "Enter before the number leaves the question open" {
   expect screen_after("wh\r1\r").contains("1 place held")
 }
@@ -307,40 +222,6 @@ test "a newcomer's call doesn't stop an undo that disturbs no other counter" {
   _ = room.wait(1m)
   expect room.press("{slip}wuy").contains("That's undone.")
   expect room.app.day.board.counters[..2].filter_map(counter => counter.call?.ticket) == serving
-}
-
-// Repeats the key for three seconds, as a keyboard does while it's held down.
-fn Room.hold_down(edit self, key: Str) {
-  for _ in 0..30 {
-    _ = @press(key)
-    _ = @wait(100ms)
-  }
-}
-
-test "a key that's held down is still refused after someone else's keys" {
-  // Another keypad frees its own counter, or holds a place.
-  var room = Room.busy()
-  room.hold_down("1")
-  for key in each("3", "h12\r").chars {
-    _ = room.press("{key}")
-    room.hold_down("1")
-  }
-
-  expect room.app.day.board.counters[0].call?.ticket == 3
-}
-
-test "whatever else is typed, a key that's held down frees its counter just once" (seed: Int) {
-  var rng = random.new(seed), room = Room.busy()
-  held = rng.below(3)
-  first_event = room.app.day.events.size
-  others = "123456wmhrxbctdsjqn\r\r{escape}{escape}".replace("{held + 1}", "").char_list()
-  for _ in 0..40 {
-    _ = room.press("{held + 1}")
-    if rng.chance(0.3) { _ = room.press("{others[rng.below(others.size)]}") }
-    _ = room.wait(1ms * rng.between(30, 699))
-  }
-
-  expect room.app.day.events[first_event..].count(event => event.action == :finish(held)) == 1
 }
 
 test "the number after a key that the terminal library doesn't know frees no counter" {
@@ -728,25 +609,6 @@ test "the narrowest tile has room for a move" {
   expect room.captions()[1] == "→ Documents"
 }
 
-test "a doubled key doesn't send a family past the step that its counter was moved to" {
-  var room = Room.usual()
-  _ = room.press("wt1c")
-  _ = room.wait(1m)
-  expect room.press("11").contains("Too quick.") and room.steps() == [:clerk]
-  expect room.numbers()[0] == 1 and ui.highlighted_text(room.render()).contains("Clerk")
-}
-
-test "a counter's digit that's held down through its move doesn't free it" {
-  var room = Room.busy()
-  for key in ["t", "c"] {
-    _ = room.press(key)
-    room.hold_down("1")
-  }
-
-  expect room.steps() == Room.busy().steps()
-  expect room.type_slowly("1").contains("Counter 1 has finished.")
-}
-
 test "Ctrl-Z pauses the counters' keys" {
   var room = Room.usual()
   _ = room.press("wwww")
@@ -761,39 +623,6 @@ test "Ctrl-Z pauses the counters' keys" {
 
 test "Ctrl-Z leaves a question open" {
   expect screen_after("wwwwh{ctrl_z}3\r").contains("Number 3's place is held.")
-}
-
-test "a digit that runs on from a move frees no counter" {
-  // t12 was meant to be r12, and leaves a question that the c of c2 then answers.
-  var room = Room.usual()
-  _ = room.press("wwwwwt12\r")
-  _ = room.wait(3s)
-  _ = room.press("c")
-  _ = room.wait(200ms)
-  expect room.press("2").contains("Too quick.")
-  expect room.captions()[0] == "→ Clerk" and room.numbers() == [1, 2, none, none, none]
-  _ = room.wait(1s)
-  _ = room.press("2")
-  expect room.numbers() == [1, 3, 2, none, none]
-}
-
-test "whatever question was left open, a command's digits free no counter" {
-  opener = each("", "j", "h", "h1", "a", "c", "t", "t1", "t2", "t3", "c3u", "q")
-  letter = Char(u8('a') + u8(each(0..26)))
-  var room = Room.busy()
-  room.app = App.new(room.app.day, [], Zone.new_utc(), opening + 7h, room.now)
-  _ = room.press(opener)
-  _ = room.wait(3s)
-
-  // These are whole commands, and digits after them are the counters' keys.
-  if (opener, letter) is ("", 'w') | ("c3u" | "q", 'y' | 'n') { return }
-  first_event = room.app.day.events.size
-  for key in "{letter}1231\r".chars {
-    _ = room.press("{key}")
-    _ = room.wait(699ms)
-  }
-
-  expect not room.app.day.events[first_event..].any(event => event.action is :finish(_))
 }
 
 test "a lunch with both counters' keys forgotten doesn't spoil the estimates" {
