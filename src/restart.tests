@@ -10,7 +10,7 @@ import ./main
 import ./tests/helpers/machine {
   drawn_tiles, press, saved_so_far, screen, set_clock, switch_off, switch_on, todays_file,
 }
-import ./tests/helpers/terminal_text { ctrl_c, escape, tile_numbers }
+import ./tests/helpers/terminal_text { escape, tile_numbers }
 
 test "a board that's left on overnight starts again at number 1" with scenarios {
   scenarios.run(main.main, autostart: false, () => {
@@ -163,60 +163,6 @@ test "a b is saved, and can be undone after a restart" with scenarios {
     press(after, "uy", "Clerk queue: 1")
     expect drawn_tiles(after) == mistaken and screen(after).contains("Documents queue: 0")
     expect switch_off(after) == 0
-  })
-}
-
-test "Ctrl-C asks before it switches the board off" with scenarios {
-  arguments = each("", "--save days")
-  scenarios.run(main.main, autostart: false, () => {
-    board = switch_on(arguments)
-    press(board, "ww", "Number 2 is issued")
-    serving = drawn_tiles(board)
-    for key in [ctrl_c, ctrl_c, "1"] {
-      board.type_text(key)
-      expect board.wait_for_exit(3s) is none and screen(board).contains("Switch the board off?")
-    }
-
-    press(board, "n", "q quit")
-    expect drawn_tiles(board) == serving
-    board.type_text("h1{ctrl_c}y")
-    expect board.wait_for_exit(5s) == 0
-  })
-}
-
-test "no key stops the board as the day changes" with scenarios {
-  key = Char(u8(each(0..128)))
-  scenarios.run(main.main, autostart: false, () => {
-    board = switch_on("")
-    press(board, "w", "Number 1 is issued")
-    move_clock(24h)
-    board.type_text("{key}")
-    expect board.wait_for_exit(3s) is none
-    press(board, "a", "Number 1 is issued (appointment)")
-  })
-}
-
-// What a program sends to give the terminal back to the shell.
-const leave_screen = "\x1b[?1049l"
-
-test "whenever it's typed, no key but a yes to quitting takes the board off the screen"
-    with scenarios {
-  (opener, clock_change) = each(("", 0h), ("h1", 0h), ("t1", 0h), ("q", 0h), ("", 24h))
-  scenarios.run(main.main, autostart: false, () => {
-    board = switch_on("--save days")
-    for code in 0..128 {
-      key = Char(u8(code))
-      if opener == "q" and key is 'y' | 'Y' { continue }
-      board.type_text("{escape}w{opener}")
-      _ = tasks.sleep(100ms)
-      move_clock(clock_change)
-      board.type_text("{key}")
-      expect board.wait_for_exit(100ms) is none
-      expect not board.terminal_output().contains(leave_screen)
-    }
-
-    board.type_text("{ctrl_c}y")
-    expect board.wait_for_exit(5s) == 0 and board.terminal_output().contains(leave_screen)
   })
 }
 

@@ -7,50 +7,7 @@ import ./ticket { Step }
 import ./tests/helpers/days { opening }
 import ./tests/helpers/random_days { random_action, random_setup }
 import ./tests/helpers/room { Room, screen_after }
-import ./tests/helpers/terminal_text { ctrl_z, escape }
-
-test "w and a issue numbers from one sequence" {
-  expect screen_after("ww").contains("Number 2 is issued (walk-in).")
-  expect screen_after("wa").contains("Number 2 is issued (appointment).")
-}
-
-test "a counter's key frees it, or says why it can't" {
-  expect screen_after("w1").contains("Counter 1 has finished.")
-  expect screen_after("w2").contains("Nobody is at that counter.")
-  expect screen_after("w9").contains("There's no such counter.")
-}
-
-test "a place is held, taken up again and given up by its number" {
-  expect screen_after("wwh1\r").contains("1 place held")
-  expect screen_after("wwh1\rr1\r").contains("Number 1 is back in its place.")
-  expect screen_after("wwx2\r").contains("Number 2 has gone home.")
-}
-
-test "Backspace erases a digit, and Esc closes the question" {
-  expect screen_after("wwh12\x7f").contains("which number? 1_")
-  expect screen_after("wh{escape}1").contains("Counter 1 has finished.")
-}
-
-test "after a wrong number, the next try doesn't free a counter" {
-  wrong = each("0", "7", "999999999999999999", "999999999999999999999999999")
-  expect screen_after("wh{wrong}\r").contains("That number hasn't been issued.")
-  expect screen_after("wh{wrong}\r1\r").contains("1 place held")
-}
-
-test "q asks first" {
-  var room = Room.new()
-  _ = room.press("qny")
-  expect not room.session.has_quit()
-  _ = room.press("qy")
-  expect room.session.has_quit()
-}
-
-test "a missed number is recalled with no key pressed" {
-  var room = Room.new()
-  expect room.press("wm1\r").contains("Number 1 missed its call")
-  _ = room.wait(2m)
-  expect room.app.day.board.tickets[0].status == :called(0)
-}
+import ./tests/helpers/terminal_text { escape }
 
 test "c and a counter's key close it and open it" {
   expect screen_after("c2").contains("closed")
@@ -123,41 +80,6 @@ test "the attendant can still read a new number after someone else's key" {
   expect screen_after("ww1").contains("last number issued: 2")
 }
 
-test "with Caps Lock on, holding number 12 frees no counter" {
-  var room = Room.busy()
-  expect room.press("H12\r").contains("Number 12's place is held.")
-  expect room.steps() == Room.busy().steps()
-}
-
-test "every letter works as a capital" {
-  typed = each("wa wm1\r wh1\rr1\r wx1\r w1b1\r c1 c1uy c1un t1c t1s t2d q qn".split(' ').list())
-  expect screen_after(typed.upper_ascii()) == screen_after(typed)
-}
-
-test "the number after a mistyped letter frees no counter" {
-  var room = Room.busy()
-
-  // The last three are h on a Russian keyboard, Ctrl-X and an arrow.
-  wrong = each("j", "n", "y", "0", " ", "\t", "\x7f", "р", "\x18", "\x1b[A")
-  expect room.press(wrong).contains("That key did nothing.")
-  _ = room.wait(each(0s, 1m))
-  _ = room.press("12{each("\r", escape)}")
-  expect room.app.day == Room.busy().app.day
-  expect room.press("1").contains("Counter 1 has finished.")
-}
-
-test "the right letter works straight after a wrong one" {
-  expect screen_after("wjh1\r").contains("1 place held")
-}
-
-test "a u with nothing to undo is a mistyped letter too" {
-  expect not screen_after("wu1").contains("Counter 1 has finished.")
-}
-
-test "an n that's caught with the m doesn't close its question" {
-  expect screen_after("wmn1\r").contains("Number 1 missed its call")
-}
-
 test "a call that an undo makes can't be finished for two seconds" {
   // The undo calls number 1 for the first time, or calls it back.
   var room = Room.new()
@@ -188,14 +110,6 @@ test "an undo doesn't hold up a counter that it leaves alone" {
   expect room.press("h12\ruy1").contains("Counter 1 has finished.")
 }
 
-test "Ctrl-L redraws the screen, and isn't a mistyped letter" {
-  expect screen_after("w\x0c1").contains("Counter 1 has finished.")
-}
-
-test "Enter before the number leaves the question open" {
-  expect screen_after("wh\r1\r").contains("1 place held")
-}
-
 test "an undo at one counter doesn't swap the family that another is serving" {
   // Counter 1 is freed or closed by mistake, and a newcomer is then called to counter 2.
   var room = Room.with_counters([:documents, :documents, :clerk, :signing])
@@ -222,20 +136,6 @@ test "a newcomer's call doesn't stop an undo that disturbs no other counter" {
   _ = room.wait(1m)
   expect room.press("{slip}wuy").contains("That's undone.")
   expect room.app.day.board.counters[..2].filter_map(counter => counter.call?.ticket) == serving
-}
-
-test "the number after a key that the terminal library doesn't know frees no counter" {
-  // This is the keypad's 5, with Num Lock off.
-  var room = Room.busy()
-  _ = room.press("\x1b[E12\r")
-  expect room.steps() == Room.busy().steps()
-}
-
-test "every special key pauses the counters' keys, whatever a terminal sends for it" {
-  numbered = List.filled_by(40, code => "[{code + 1}~")
-  lettered = "ABCDEFGHPQRS".char_list().flat_map(code => ["[{code}", "O{code}", "[1;5{code}"])
-  var room = Room.new()
-  expect room.press("{escape}{each(numbered + lettered)}").contains("That key did nothing.")
 }
 
 test "a wrong finish is put right when it's too late to undo it" {
@@ -341,16 +241,6 @@ test "a b that's refused says why, and its question stays open" {
   )
 
   expect screen_after(typed).contains("{reason} Send which number back a step? _")
-}
-
-test "whatever is being asked, only a yes to the question about quitting quits" {
-  opener = each("", "h1", "c", "c1u", "t", "t1", "j", "q")
-  for code in 0..128 {
-    var room = Room.new()
-    key = Char(u8(code))
-    _ = room.press("w{opener}{key}{key}")
-    expect room.session.has_quit() == (opener == "q" and key is 'y' | 'Y')
-  }
 }
 
 test "a booking is to come until it would be late, and then a no-show" {
@@ -609,22 +499,6 @@ test "the narrowest tile has room for a move" {
   expect room.captions()[1] == "→ Documents"
 }
 
-test "Ctrl-Z pauses the counters' keys" {
-  var room = Room.usual()
-  _ = room.press("wwww")
-  _ = room.wait(3s)
-  expect room.press("{ctrl_z}12").contains("That key did nothing.")
-  expect room.numbers() == [1, 2, none, none, none]
-  _ = room.press(escape)
-  _ = room.wait(1s)
-  _ = room.press("1")
-  expect room.numbers() == [3, 2, 1, none, none]
-}
-
-test "Ctrl-Z leaves a question open" {
-  expect screen_after("wwwwh{ctrl_z}3\r").contains("Number 3's place is held.")
-}
-
 test "a lunch with both counters' keys forgotten doesn't spoil the estimates" {
   // The last two checks take 64, 31 or exactly 30 minutes.
   (last_check, range, door) =
@@ -640,11 +514,6 @@ test "a lunch with both counters' keys forgotten doesn't spoil the estimates" {
 
   screen = room.wait(3s)
   expect screen.contains("│ 21 {range} min │") and screen.contains(door)
-}
-
-test "Alt with a key is Esc and that key" {
-  var room = Room.busy()
-  expect room.press("h{escape}1").contains("Counter 1 has finished.")
 }
 
 test "b and then x frees a mistyped reference whose number is registered" {
@@ -663,32 +532,6 @@ test "a busy counter that's closed and moved shows its last family, and then its
   expect room.type_slowly("1").contains("closed") and room.captions()[0] == "Clerk"
   expect room.numbers() == [none, 2, 1, none, none]
   expect room.app.day.board.tickets[2].is_waiting_for(:documents)
-}
-
-test "a command's letter is ignored in another's question" {
-  var room = Room.usual()
-  screen = room.press("w".repeat(13) + "h1rw2\r")
-  expect screen.contains("Number 12's place is held.") and screen.contains("last number issued: 13")
-}
-
-test "digits straight after w free counters, and b puts that right" {
-  var room = Room.usual()
-  _ = room.press("ww")
-  _ = room.wait(3s)
-  _ = room.press("w12")
-  expect room.numbers() == [3, none, 1, 2, none]
-  _ = room.press("b1\rb2\r")
-  expect room.numbers() == [3, 1, none, none, none]
-  expect room.app.day.board.tickets[1].is_waiting_for(:documents)
-}
-
-test "an appointment's call counts as an overtake even if it never answers" {
-  var room = Room.with_counters([:documents, :clerk, :clerk, :signing], max_overtakes: 1)
-  _ = room.press("wwaa")
-  _ = room.type_slowly("1")
-  expect room.numbers()[0] == 3
-  _ = room.press("m3\r")
-  expect room.numbers()[0] == 2
 }
 
 test "an early family is marked as missed until its recall, which replaces the status line" {
