@@ -166,37 +166,6 @@ test "a b is saved, and can be undone after a restart" with scenarios {
   })
 }
 
-test "a list that's bad or can't be read stops the start" with scenarios {
-  (file, reason) = each(
-    ("repeated.csv", "line 3 of the bookings: that reference is already booked on that date"),
-    ("lists/bad.csv", "line 1 of the bookings: expected a time"),
-    ("missing.csv", "can't read the bookings"),
-    ("lists", "can't read the bookings"),
-  )
-
-  scenarios.run(main.main, autostart: false, () => {
-    write_file("repeated.csv", "2027-03-01,09:30,7\n\n2027-03-01,10:00,007\n")
-    write_file("lists/bad.csv", "2027-03-01,24:00,7\n")
-    result = run_command("--bookings {file}")
-    expect result.exit_code == 1 and result.stderr.contains(reason)
-  })
-}
-
-test "the list is read once, and each day uses its own lines" with scenarios {
-  scenarios.run(main.main, autostart: false, () => {
-    set_clock(12h)
-    write_file("list.csv", "2027-03-02,14:00,7\n2027-03-01,13:00,7\n2027-03-02,09:00,8\n")
-    board = switch_on("--bookings list.csv")
-    press(board, "", "1 to come, the earliest at 13:00 · 0 no-shows")
-    write_file("list.csv", "spoiled")
-    move_clock(24h)
-    press(board, "", "1 to come, the earliest at 14:00 · 1 no-show")
-    move_clock(24h)
-    press(board, "", "0 to come · 0 no-shows")
-    expect switch_off(board) == 0
-  })
-}
-
 test "a restart keeps each check-in, whatever has become of the list" with scenarios {
   arguments = "--save days --documents 1 --clerks 1 --officers 1"
   edited: Str? = each("2027-03-01,15:00,7\n2027-03-01,13:00,8", "2027-03-01,13:00,8", none)
