@@ -1,11 +1,11 @@
 // Starting the board on a day that has been saved.
 import tasks
 import server/scenarios { move_clock, power_loss, read_file, run_command, write_file }
-import ./main
-import ./tests/helpers/machine {
+import /src/main
+import ./helpers/machine {
   drawn_tiles, press, screen, set_clock, switch_off, switch_on, todays_file,
 }
-import ./tests/helpers/terminal_text { escape, tile_numbers }
+import ./helpers/terminal_text { escape, tile_numbers }
 
 // The built program wrote this, after the keys wwaw 1 m2 h3 x4 uy r3 c5.
 const sample_day: [u8] = embed "samples/day.json"
